@@ -1,0 +1,74 @@
+// What stands where on the bench.
+import ./length { Length, Meters, longest }
+import ./refusal { Refusal }
+
+// A converging lens has a positive focal length.
+pub type FocalLength = Length where it != 0
+pub type Part = gap(Length) | lens(FocalLength)
+
+pub data Element { line: Int, part: Part }
+
+// A plane that's marked for a cross-section. `at` is its distance from the start of the bench.
+pub data Plane { line: Int, at: Length }
+
+pub fn Element.length(self) -> Length {
+  match @part {
+    :gap(gap) => gap
+    :lens(_) => 0
+  }
+}
+
+spec fn total_length(elements: [Element]) -> Meters { elements.sum(element => element.length()) }
+
+spec fn has_negative_gap(element: Element) -> Bool { element.part is :gap(gap) and gap < 0 }
+
+pub type Layout {
+  pub readonly elements: List<Element>,
+  pub readonly planes: List<Plane>,
+  pub readonly length: Length,
+}
+  claim @length == total_length(@elements)
+  claim every element in @elements { not has_negative_gap(element) }
+  claim every plane in @planes { 0 <= plane.at <= @length }
+
+pub fn Layout.new(elements: [Element], planes: [Plane]) -> Layout {
+  // A sound bench is accepted as it was written, and no other is.
+  claim succeeds
+    == ((every element in elements { not has_negative_gap(element) })
+      and total_length(elements) <= longest
+      and every plane in planes { 0 <= plane.at <= total_length(elements) })
+  claim if succeeds { result.elements == elements and result.planes == planes }
+
+  // A refusal names a line that really has that problem.
+  claim if fails Refusal { line, problem: :negative_gap } {
+    any element in elements { element.line == line and has_negative_gap(element) }
+  }
+
+  claim if fails Refusal { line, problem: :plane_outside(_) } {
+    any plane in planes {
+      plane.line == line and not (0 <= plane.at <= total_length(elements))
+    }
+  }
+
+  // Unless the bench is too long, it's a negative gap or a plane outside it that's reported.
+  claim if fails Refusal { problem, .. } {
+    problem is :negative_gap | :plane_outside(_)
+      or (problem is :bench_too_long and total_length(elements) > longest)
+  }
+
+  if elements.first_where(element => element.length() < 0) is some(element) {
+    fail Refusal { line: element.line, problem: :negative_gap }
+  }
+
+  var length: Length = 0
+  for element in elements {
+    length = Length.of(length + element.length())
+      else fail Refusal { line: element.line, problem: :bench_too_long }
+  }
+
+  if planes.first_where(plane => plane.at < 0 or plane.at > length) is some(plane) {
+    fail Refusal { line: plane.line, problem: :plane_outside(length) }
+  }
+
+  Layout { elements, planes, length }
+}
