@@ -9,6 +9,7 @@ pub type Meters = Decimal(12)
 pub const longest: Meters = 1_000_000
 
 pub type Length = Meters where -longest <= it <= longest
+pub type PositiveLength = Length where it > 0
 
 pub type LengthError = not_a_number | unknown_unit | too_long
 

@@ -1,14 +1,45 @@
 // Why a bench file is refused, and how to tell its author.
-import ./length { Length }
+import ./length { Length, LengthError }
 
 pub data Refusal { line: Int, problem: Problem }
 
-pub type Problem = negative_gap | bench_too_long | plane_outside(bench_length: Length)
+pub type Problem =
+  | unknown_keyword
+  | malformed(Keyword)
+  | bad_length(LengthError)
+  | not_positive(Keyword)
+  | repeated(Keyword)
+  | zero_focal_length
+  | negative_gap
+  | bench_too_long
+  | plane_outside(bench_length: Length)
+
+// The word that begins a line.
+pub table Keyword | example: Str {
+  wavelength      | "wavelength 632.8 nm"
+  waist           | "waist 0.5 mm"
+  gap             | "gap 200 mm"
+  lens            | "lens 100 mm"
+  plane           | "plane 150 mm"
+}
+
+// Something that the file has to have, so there's no line to blame.
+pub table Missing | message: Str {
+  waist           | "there's no waist; add a line such as `waist 0.5 mm`"
+}
 
 pub fn Refusal.message(self) -> Text { "line {@line}: {@problem.message()}" }
 
 fn Problem.message(self) -> Text {
   match self {
+    :unknown_keyword => "a line begins with one of: {Keyword.all.map(word => word.name).join(", ")}"
+    :malformed(keyword) => "expected a line such as `{keyword.example}`"
+    :bad_length(:not_a_number) => "the length isn't a number"
+    :bad_length(:unknown_unit) => "a length's unit is nm, um, mm, cm or m"
+    :bad_length(:too_long) => "a length can't be more than 1,000 km"
+    :not_positive(keyword) => "the {keyword.name} has to be more than 0"
+    :repeated(keyword) => "this {keyword.name} was already given"
+    :zero_focal_length => "a focal length can't be 0"
     :negative_gap => "a gap can't be negative"
     :bench_too_long => "the bench can't be longer than 1,000 km"
     :plane_outside(end) =>

@@ -1,0 +1,58 @@
+// Reads a bench file.
+import ./layout { Element, FocalLength, Layout, Plane }
+import ./length { Length, PositiveLength }
+import ./refusal { Keyword, Missing, Problem, Refusal }
+
+const helium_neon: PositiveLength = 0.000_000_632_8
+
+// The beam has its waist at the start of the bench.
+pub data Bench { wavelength: PositiveLength, waist: PositiveLength, layout: Layout }
+
+// What the lines so far have said.
+type Draft {
+  wavelength: PositiveLength? = none,
+  waist: PositiveLength? = none,
+  elements: List<Element> = [],
+  planes: List<Plane> = [],
+}
+
+pub fn parse(text: Str) -> Bench {
+  var draft = Draft {}
+  for index, line_text in text.lines() {
+    line = index + 1
+    (statement, _) = line_text.cut('#')
+    words = statement.words().list()
+    if words.is_empty() { continue }
+    draft.add(line, words[0], words[1..]) catch problem { fail Refusal { line, problem } }
+  }
+
+  layout = Layout(draft.elements, draft.planes)
+  waist = draft.waist else fail Missing.waist
+  Bench { wavelength: draft.wavelength else helium_neon, waist, layout }
+}
+
+fn Draft.add(edit self, line: Int, first_word: Str, arguments: [Str]) {
+  keyword = Keyword.from_name(first_word) else fail Problem.unknown_keyword
+  match keyword {
+    :wavelength => set_once(edit @wavelength, keyword, arguments)
+    :waist => set_once(edit @waist, keyword, arguments)
+    :gap => @elements.push(Element { line, part: :gap(read_length(keyword, arguments)) })
+    :lens => {
+      focal_length =
+        FocalLength.of(read_length(keyword, arguments)) else fail Problem.zero_focal_length
+      @elements.push(Element { line, part: :lens(focal_length) })
+    }
+    :plane => @planes.push(Plane { line, at: read_length(keyword, arguments) })
+  }
+}
+
+fn set_once(edit setting: PositiveLength?, keyword: Keyword, arguments: [Str]) {
+  if setting is not none { fail Problem.repeated(keyword) }
+  value = PositiveLength.of(read_length(keyword, arguments)) else fail Problem.not_positive(keyword)
+  setting = value
+}
+
+fn read_length(keyword: Keyword, arguments: [Str]) -> Length {
+  [number, unit] = arguments else fail Problem.malformed(keyword)
+  length.read(number, unit) catch e { fail Problem.bad_length(e) }
+}
