@@ -3,17 +3,18 @@ import cli
 import io
 import system
 import ./bench
-import ./length
 import ./refusal
+import ./report
+import ./tracing { Trace }
 
-// Checks a bench file.
+// Traces a laser beam through the gaps and lenses in a bench file.
 data Options { bench: cli.File }
 
 Options is cli.Cli { bench as "BENCH" }
 
 fn run(options: Options) {
   setup = bench.parse(io.read(options.bench.path()).utf8_lossy())
-  io.write_stdout("the bench is {length.in_millimeters(setup.layout.length)} mm long\n")
+  io.write_stdout(report.beam_table(setup, Trace(setup)))
 }
 
 fn report_error(exit_code: u8, message: Str) -> u8 {

@@ -9,13 +9,23 @@ const focus = """
   plane 300 mm
   """
 
+const focus_table = """
+                 z         w        R    Gouy
+                mm        mm       mm     deg
+  input          0       0.5     flat    0.00
+  gap 100 mm   100   0.50162    15504    4.61
+  lens 200 mm  100   0.50162  -202.61    4.61
+  plane 1      300  0.080571      400   90.00
+  gap 400 mm   500    0.5144   207.64  166.41
+  """
+
 fn with_bench(text: Str, scene: fn()) {
   scenarios.run(main, autostart: false, files: [("bench", text)], scene)
 }
 
-test "a sound bench is accepted" with scenarios {
+test "the table has a row for the input, each element and each plane" with scenarios {
   with_bench(focus, () => {
-    expect run_command("bench") == CommandResult { stdout: "the bench is 500 mm long\n" }
+    expect run_command("bench") == CommandResult { stdout: "{focus_table}\n" }
   })
 }
 

@@ -12,6 +12,7 @@ pub type Problem =
   | zero_focal_length
   | negative_gap
   | bench_too_long
+  | beam_too_wide
   | plane_outside(bench_length: Length)
 
 // The word that begins a line.
@@ -42,6 +43,7 @@ fn Problem.message(self) -> Text {
     :zero_focal_length => "a focal length can't be 0"
     :negative_gap => "a gap can't be negative"
     :bench_too_long => "the bench can't be longer than 1,000 km"
+    :beam_too_wide => "the beam's radius grows past 1,000 km here"
     :plane_outside(end) =>
       "the plane is outside the bench, which runs from 0 to {length.in_millimeters(end)} mm"
   }

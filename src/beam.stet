@@ -1,0 +1,43 @@
+// The fundamental Gaussian beam, which sets the size and the phase of every mode. Lengths are in
+// meters and angles in radians.
+import math { pi }
+
+// The complex beam parameter is q = past_waist + i * rayleigh_range.
+pub data Beam { wavelength: F64, past_waist: F64, rayleigh_range: F64, gouy: F64 }
+
+pub fn Beam.at_waist(wavelength: F64, waist: F64) -> Beam {
+  Beam { wavelength, past_waist: 0, rayleigh_range: pi * waist * waist / wavelength, gouy: 0 }
+}
+
+pub fn Beam.after_gap(self, gap: F64) -> Beam {
+  past_waist = @past_waist + gap
+
+  // This is atan(z2 / zR) - atan(z1 / zR), in a form that stays accurate far from the waist.
+  gained = (gap * @rayleigh_range).atan2(@rayleigh_range.powi(2) + @past_waist * past_waist)
+  Beam { ..self, past_waist, gouy: @gouy + gained }
+}
+
+// 1/q becomes 1/q - 1/f.
+pub fn Beam.after_lens(self, focal_length: F64) -> Beam {
+  // A lens moves the waist, but the Gouy phase carries on from where it was.
+  claim identical(result.gouy, @gouy)
+
+  to_focus = focal_length - @past_waist
+  factor = focal_length / (to_focus.powi(2) + @rayleigh_range.powi(2))
+  Beam {
+    ..self,
+    past_waist: factor * (@past_waist * to_focus - @rayleigh_range.powi(2)),
+    rayleigh_range: factor * focal_length * @rayleigh_range,
+  }
+}
+
+// Where the fundamental mode's intensity falls to 1/e^2 of its peak.
+pub fn Beam.radius(self) -> F64 {
+  @past_waist.hypot(@rayleigh_range) * (@wavelength / (pi * @rayleigh_range)).sqrt()
+}
+
+// Positive where the beam is spreading, and none where the wavefront is flat.
+pub fn Beam.wavefront_radius(self) -> F64? {
+  if @past_waist == 0 { return none }
+  @past_waist + @rayleigh_range.powi(2) / @past_waist
+}

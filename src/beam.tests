@@ -1,0 +1,32 @@
+const laser = Beam.at_waist(1e-6, 1e-3)  // Its Rayleigh range is pi meters.
+
+test "one Rayleigh range from the waist" {
+  beam = laser.after_gap(pi)
+  expect beam.radius().is_near(2.0.sqrt() * 1e-3, 1e-15)
+  expect beam.gouy.is_near(pi / 4, 1e-15)
+  expect beam.wavefront_radius() is some(radius) and radius.is_near(2 * pi, 1e-14)
+}
+
+expect laser.wavefront_radius() is none
+
+test "a lens keeps the beam's size and bends its wavefront" {
+  focal_length = each(0.5, -0.5)
+  beam = laser.after_lens(focal_length)
+  expect beam.radius().is_near(1e-3, 1e-15)
+  expect beam.wavefront_radius() is some(radius) and radius.is_near(-focal_length, 1e-14)
+}
+
+test "from one focal plane to the other is a quarter turn" {
+  beam = laser.after_gap(0.2).after_lens(0.2).after_gap(0.2)
+  expect beam.gouy.is_near(pi / 2, 1e-12)
+  expect beam.radius().is_near(1e-6 * 0.2 / (pi * 1e-3), 1e-15)
+}
+
+test "each 4f relay restores the waist and adds half a turn, with no wrapping" {
+  var beam = laser
+  for relays in 1..=5 {
+    beam = beam.after_gap(0.1).after_lens(0.1).after_gap(0.2).after_lens(0.1).after_gap(0.1)
+    expect beam.gouy.is_near(F64(relays) * pi, 1e-9)
+    expect beam.radius().is_near(1e-3, 1e-12)
+  }
+}
