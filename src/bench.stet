@@ -1,17 +1,20 @@
 // Reads a bench file.
+import math { tau }
 import ./layout { Element, FocalLength, Layout, Plane }
 import ./length { Length, PositiveLength }
+import ./mix { Mix, Mode, Order, Weight }
 import ./refusal { Keyword, Missing, Problem, Refusal }
 
 const helium_neon: PositiveLength = 0.000_000_632_8
 
 // The beam has its waist at the start of the bench.
-pub data Bench { wavelength: PositiveLength, waist: PositiveLength, layout: Layout }
+pub data Bench { wavelength: PositiveLength, waist: PositiveLength, mix: Mix, layout: Layout }
 
 // What the lines so far have said.
 type Draft {
   wavelength: PositiveLength? = none,
   waist: PositiveLength? = none,
+  modes: Map<(Order, Order), Mode> = Map(),
   elements: List<Element> = [],
   planes: List<Plane> = [],
 }
@@ -28,7 +31,8 @@ pub fn parse(text: Str) -> Bench {
 
   layout = Layout(draft.elements, draft.planes)
   waist = draft.waist else fail Missing.waist
-  Bench { wavelength: draft.wavelength else helium_neon, waist, layout }
+  mix = Mix.of(draft.modes.values()) else fail Missing.light
+  Bench { wavelength: draft.wavelength else helium_neon, waist, mix, layout }
 }
 
 fn Draft.add(edit self, line: Int, first_word: Str, arguments: [Str]) {
@@ -36,6 +40,11 @@ fn Draft.add(edit self, line: Int, first_word: Str, arguments: [Str]) {
   match keyword {
     :wavelength => set_once(edit @wavelength, keyword, arguments)
     :waist => set_once(edit @waist, keyword, arguments)
+    :mode => {
+      mode = read_mode(arguments)
+      if @modes.has((mode.m, mode.n)) { fail Problem.repeated(keyword) }
+      @modes[(mode.m, mode.n)] = mode
+    }
     :gap => @elements.push(Element { line, part: :gap(read_length(keyword, arguments)) })
     :lens => {
       focal_length =
@@ -55,4 +64,28 @@ fn set_once(edit setting: PositiveLength?, keyword: Keyword, arguments: [Str]) {
 fn read_length(keyword: Keyword, arguments: [Str]) -> Length {
   [number, unit] = arguments else fail Problem.malformed(keyword)
   length.read(number, unit) catch e { fail Problem.bad_length(e) }
+}
+
+fn read_mode(arguments: [Str]) -> Mode {
+  [m, n, "weight", weight, "phase", phase, unit] = arguments else fail Problem.malformed(:mode)
+  Mode {
+    m: read_order(m) else fail Problem.bad_order,
+    n: read_order(n) else fail Problem.bad_order,
+    weight: read_weight(weight) else fail Problem.bad_weight,
+    phase: read_phase(phase, unit) else fail Problem.bad_phase,
+  }
+}
+
+fn read_order(word: Str) -> Order? { Order.of(try word.to_int()) }
+
+fn read_weight(word: Str) -> Weight? { Weight.of(try word.to_float()) }
+
+// Drops whole turns, since a huge phase would swamp the Gouy phase that's added to it.
+fn read_phase(number: Str, unit: Str) -> F64? {
+  angle = try number.to_float()
+  match unit {
+    "deg" => angle.floor_mod(360).to_radians()
+    "rad" => angle.floor_mod(tau)
+    else => none
+  }
 }

@@ -6,6 +6,7 @@ const relay = """
   gap 100 mm
   lens -50 mm
   gap 0.2 m
+  mode 0 0 weight 3 phase 0 deg
   """
 
 test "elements keep their order and their line numbers" {
@@ -21,6 +22,14 @@ test "elements keep their order and their line numbers" {
 
 expect parse("{relay}\nwavelength 1064 nm").wavelength == 0.000_001_064
 expect parse("gap 1 m") fails Missing.waist
+expect parse(each("waist 1 mm", "waist 1 mm\nmode 0 0 weight 0 phase 0 deg")) fails Missing.light
+
+test "a mode has its orders, its share of the amplitude and its phase" {
+  phase = each("90 deg", "-270 deg", "1.5707963267948966 rad")
+  mode = parse("{relay}\nmode 2 100 weight 4 phase {phase}").mix.modes[1]
+  expect mode.m == 2 and mode.n == 100
+  expect mode.weight.is_near(0.8, 1e-15) and mode.phase.is_near(tau / 4, 1e-15)
+}
 
 test "a bad line is refused by its number" {
   cases: List<(Str, Problem)> = [
@@ -32,6 +41,14 @@ test "a bad line is refused by its number" {
     ("plane 1e9 m", :bad_length(:too_long)),
     ("wavelength 0 nm", :not_positive(:wavelength)),
     ("waist 1 mm", :repeated(:waist)),
+    ("mode 1 0 1 90", :malformed(:mode)),
+    ("mode 0 0 weight 1 phase 0 deg", :repeated(:mode)),
+    ("mode -1 0 weight 1 phase 0 deg", :bad_order),
+    ("mode 0 101 weight 1 phase 0 deg", :bad_order),
+    ("mode 1 0 weight -1 phase 0 deg", :bad_weight),
+    ("mode 1 0 weight 1e999 phase 0 deg", :bad_weight),
+    ("mode 1 0 weight 1 phase nan deg", :bad_phase),
+    ("mode 1 0 weight 1 phase 1 turn", :bad_phase),
     ("lens 0 mm", :zero_focal_length),
     ("gap -1 nm", :negative_gap),
     ("plane -1 nm", :plane_outside(0.3)),
@@ -39,5 +56,5 @@ test "a bad line is refused by its number" {
   ]
   (line, problem) = each(cases)
   expect parse("{relay}\n{line}\n") fails Refusal(refusal)
-    and refusal == Refusal { line: 8, problem }
+    and refusal == Refusal { line: 9, problem }
 }

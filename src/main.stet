@@ -14,7 +14,7 @@ Options is cli.Cli { bench as "BENCH" }
 
 fn run(options: Options) {
   setup = bench.parse(io.read(options.bench.path()).utf8_lossy())
-  io.write_stdout(report.beam_table(setup, Trace(setup)))
+  io.write_stdout(report.tables(setup, Trace(setup)))
 }
 
 fn report_error(exit_code: u8, message: Str) -> u8 {

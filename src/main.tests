@@ -3,6 +3,8 @@ import server/scenarios { CommandResult, run_command }
 
 const focus = """
   waist 0.5 mm
+  mode 0 0 weight 2 phase 0 deg
+  mode 1 0 weight 1 phase 90 deg
   gap 100 mm
   lens 200 mm
   gap 400 mm
@@ -10,13 +12,18 @@ const focus = """
   """
 
 const focus_table = """
-                 z         w        R    Gouy
-                mm        mm       mm     deg
-  input          0       0.5     flat    0.00
-  gap 100 mm   100   0.50162    15504    4.61
-  lens 200 mm  100   0.50162  -202.61    4.61
-  plane 1      300  0.080571      400   90.00
-  gap 400 mm   500    0.5144   207.64  166.41
+         power  phase
+             %    deg
+  HG0,0  80.00   0.00
+  HG1,0  20.00  90.00
+
+                 z         w        R    Gouy   HG0,0   HG1,0
+                mm        mm       mm     deg     deg     deg
+  input          0       0.5     flat    0.00    0.00    0.00
+  gap 100 mm   100   0.50162    15504    4.61    4.61    9.21
+  lens 200 mm  100   0.50162  -202.61    4.61    4.61    9.21
+  plane 1      300  0.080571      400   90.00   90.00  180.00
+  gap 400 mm   500    0.5144   207.64  166.41  166.41  332.82
   """
 
 fn with_bench(text: Str, scene: fn()) {
@@ -37,7 +44,7 @@ test "a bad bench is refused by line number" with scenarios {
   )
   with_bench("{focus}\n{line}", () => {
     expect run_command("bench")
-      == CommandResult { exit_code: 1, stderr: "beam-modes: line 6: {message}\n" }
+      == CommandResult { exit_code: 1, stderr: "beam-modes: line 8: {message}\n" }
   })
 }
 

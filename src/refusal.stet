@@ -1,5 +1,6 @@
 // Why a bench file is refused, and how to tell its author.
 import ./length { Length, LengthError }
+import ./mix { max_order }
 
 pub data Refusal { line: Int, problem: Problem }
 
@@ -9,6 +10,9 @@ pub type Problem =
   | bad_length(LengthError)
   | not_positive(Keyword)
   | repeated(Keyword)
+  | bad_order
+  | bad_weight
+  | bad_phase
   | zero_focal_length
   | negative_gap
   | bench_too_long
@@ -19,6 +23,7 @@ pub type Problem =
 pub table Keyword | example: Str {
   wavelength      | "wavelength 632.8 nm"
   waist           | "waist 0.5 mm"
+  mode            | "mode 1 0 weight 0.5 phase 90 deg"
   gap             | "gap 200 mm"
   lens            | "lens 100 mm"
   plane           | "plane 150 mm"
@@ -27,6 +32,7 @@ pub table Keyword | example: Str {
 // Something that the file has to have, so there's no line to blame.
 pub table Missing | message: Str {
   waist           | "there's no waist; add a line such as `waist 0.5 mm`"
+  light           | "no mode has any weight; add a line such as `mode 0 0 weight 1 phase 0 deg`"
 }
 
 pub fn Refusal.message(self) -> Text { "line {@line}: {@problem.message()}" }
@@ -40,6 +46,9 @@ fn Problem.message(self) -> Text {
     :bad_length(:too_long) => "a length can't be more than 1,000 km"
     :not_positive(keyword) => "the {keyword.name} has to be more than 0"
     :repeated(keyword) => "this {keyword.name} was already given"
+    :bad_order => "a mode's orders are whole numbers from 0 to {max_order}"
+    :bad_weight => "a weight is a number that's 0 or more"
+    :bad_phase => "a phase is a number, and then deg or rad"
     :zero_focal_length => "a focal length can't be 0"
     :negative_gap => "a gap can't be negative"
     :bench_too_long => "the bench can't be longer than 1,000 km"

@@ -5,25 +5,46 @@ import ./beam { Beam }
 import ./bench { Bench }
 import ./layout { Part }
 import ./length { Meters, in_millimeters }
+import ./mix { Mix }
 import ./tracing { Trace }
 
 type Row { name: Text, at: Meters, beam: Beam }
 
-pub fn beam_table(bench: Bench, path: Trace) -> Text {
-  var lines: List<List<Text>> = [["", "z", "w", "R", "Gouy"], ["", "mm", "mm", "mm", "deg"]]
-  for row in rows(bench, path) {
-    beam = row.beam
-    wavefront = if beam.wavefront_radius() is some(radius) { millimeters(radius) } else { "flat" }
-    lines.push([
-      row.name,
-      in_millimeters(row.at),
-      millimeters(beam.radius()),
-      wavefront,
-      degrees(beam.gouy),
-    ])
+pub fn tables(bench: Bench, path: Trace) -> Text {
+  "{mode_table(bench.mix)}\n{beam_table(bench, path)}"
+}
+
+fn mode_table(mix: Mix) -> Text {
+  var lines: List<List<Text>> = [["", "power", "phase"], ["", "%", "deg"]]
+  for mode in mix.modes {
+    lines.push([mode.name(), (100 * mode.weight.powi(2)).to_fixed(2), degrees(mode.phase)])
   }
 
   format_columns(lines)
+}
+
+fn beam_table(bench: Bench, path: Trace) -> Text {
+  var headings: List<Text> = ["", "z", "w", "R", "Gouy"]
+  var units: List<Text> = ["", "mm", "mm", "mm", "deg"]
+  for mode in bench.mix.modes {
+    headings.push(mode.name())
+    units.push("deg")
+  }
+
+  var lines: List<List<Text>> = [headings, units]
+  for row in rows(bench, path) { lines.push(row.cells(bench.mix)) }
+  format_columns(lines)
+}
+
+fn Row.cells(self, mix: Mix) -> List<Text> {
+  beam_cells: List<Text> = [
+    @name,
+    in_millimeters(@at),
+    millimeters(@beam.radius()),
+    if @beam.wavefront_radius() is some(radius) { millimeters(radius) } else { "flat" },
+    degrees(@beam.gouy),
+  ]
+  beam_cells + mix.modes.map(mode => degrees(mode.gouy(@beam)))
 }
 
 fn rows(bench: Bench, path: Trace) -> List<Row> {

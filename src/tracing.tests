@@ -2,7 +2,11 @@ import ./bench as bench_file
 import ./layout { Element, FocalLength, Layout }
 import ./length { Length, PositiveLength }
 
-fn trace_of(elements: Str) -> Trace { Trace(bench_file.parse("waist 1 mm\n{elements}")) }
+fn bench_of(elements: Str) -> Bench {
+  bench_file.parse("waist 1 mm\n{elements}\nmode 0 0 weight 1 phase 0 deg")
+}
+
+fn trace_of(elements: Str) -> Trace { Trace(bench_of(elements)) }
 
 test "the beam inside a gap is the one that a shorter gap would give" {
   whole = trace_of("gap 10 cm\nlens 20 cm\ngap 50 cm")
@@ -34,10 +38,12 @@ test "on any bench the numbers stay finite, and the Gouy phase never goes back" 
     elements.push(Element { line: 1, part: :gap(max(gap, -gap)) })
   }
 
-  path = Trace(Bench { wavelength, waist, layout: Layout(elements, []) }) catch Refusal {
-    problem: :bench_too_long | :beam_too_wide,
-    ..,
-  } {
+  path = Trace(Bench {
+    ..bench_of(""),
+    wavelength,
+    waist,
+    layout: Layout(elements, []),
+  }) catch Refusal { problem: :bench_too_long | :beam_too_wide, .. } {
     return
   }
 

@@ -2,7 +2,7 @@
 # Runs the built program, $PROGRAM, in an empty folder.
 set -eu
 
-printf 'waist 0.5 mm\ngap 100 mm\nplane 100 mm\n' > good.bench
+printf 'waist 0.5 mm\ngap 100 mm\nplane 100 mm\nmode 0 0 weight 1 phase 0 deg\n' > good.bench
 "$PROGRAM" good.bench > table
 
 printf 'waist 0.5 mm\ngap -100 mm\n' > bad.bench
