@@ -1,0 +1,102 @@
+// A slow model of a bench, which knows nothing of beam parameters or Gouy phases. It samples the
+// input field, and carries it across each gap by the Huygens-Fresnel integral.
+import math { pi }
+import ./bench { Bench }
+
+pub data Complex { re: F64, im: F64 }
+
+Complex is vector
+
+fn Complex.times(self, other: Complex) -> Complex {
+  Complex { re: @re * other.re - @im * other.im, im: @re * other.im + @im * other.re }
+}
+
+fn turn(angle: F64) -> Complex { Complex { re: angle.cos(), im: angle.sin() } }
+
+pub fn Complex.power(self) -> F64 { @re * @re + @im * @im }
+
+// The same grid serves for x and y. It covers 2 mm on each side of the axis.
+pub const samples = 401
+pub const spacing = 1e-5
+
+pub fn position(index: Int) -> F64 { F64(index - samples / 2) * spacing }
+
+// The textbook's Hermite-Gaussian of order 0 to 3 at its waist, with a power of 1.
+fn input_profile(order: Int, waist: F64) -> List<Complex> {
+  profile = List.filled_by(samples, index => {
+    u = 2.0.sqrt() * position(index) / waist
+    polynomial = [1, 2 * u, 4 * u * u - 2, 8 * u * u * u - 12 * u][order]
+    Complex { re: polynomial * (-u * u / 2).exp(), im: 0 }
+  })
+
+  norm = profile.sum(value => value.power() * spacing).sqrt()
+  profile.map(value => value / norm)
+}
+
+fn across_gap(profile: [Complex], wavelength: F64, gap: F64) -> List<Complex> {
+  kernel = List.filled_by(samples, apart => {
+    turn(pi / 4 - pi * (F64(apart) * spacing).powi(2) / (wavelength * gap))
+      * (spacing / (wavelength * gap).sqrt())
+  })
+
+  List.filled_by(samples, to => {
+    var total = Complex { re: 0, im: 0 }
+    for source, value in profile { total += value * kernel[(to - source).abs()] }
+    total
+  })
+}
+
+fn through_lens(profile: [Complex], wavelength: F64, focal_length: F64) -> List<Complex> {
+  List.filled_by(samples, index => {
+    profile[index] * turn(pi * position(index).powi(2) / (wavelength * focal_length))
+  })
+}
+
+fn output_profile(bench: Bench, order: Int) -> List<Complex> {
+  var profile = input_profile(order, F64(bench.waist))
+  for element in bench.layout.elements {
+    profile = match element.part {
+      :gap(gap) => across_gap(profile, F64(bench.wavelength), F64(gap))
+      :lens(focal_length) => through_lens(profile, F64(bench.wavelength), F64(focal_length))
+    }
+  }
+
+  profile
+}
+
+// The field at the end of the bench, by y and then x. Its power is per square meter.
+pub fn output_field(bench: Bench) -> List<List<Complex>> {
+  profiles = List.filled_by(4, order => output_profile(bench, order))
+  var field = List.filled(samples, List.filled(samples, Complex { re: 0, im: 0 }))
+  for mode in bench.mix.modes {
+    for y, edit row in field {
+      factor = turn(mode.phase) * profiles[mode.n][y] * mode.weight
+      for x, edit value in row { value += factor * profiles[mode.m][x] }
+    }
+  }
+
+  field
+}
+
+// The field with a spherical wavefront of this radius taken out.
+pub fn flattened(value: Complex, x: F64, y: F64, wavelength: F64, radius: F64) -> Complex {
+  value * turn(pi * (x * x + y * y) / (wavelength * radius))
+}
+
+// A lopsided mix, whose beam stays well inside the grid on each of these benches.
+pub const mix_text = """
+  waist 0.25 mm
+  mode 0 0 weight 1 phase 0 deg
+  mode 1 0 weight 0.8 phase 40 deg
+  mode 0 1 weight 0.5 phase 200 deg
+  mode 2 1 weight 0.6 phase -75 deg
+  mode 2 0 weight 0.3 phase 10 deg
+  mode 0 3 weight 0.4 phase 120 deg
+  """
+
+pub const layouts: List<Text> = [
+  "gap 300 mm",
+  "gap 100 mm\nlens 150 mm\ngap 150 mm",
+  "lens -400 mm\ngap 120 mm\nlens 100 mm\ngap 250 mm",
+  "gap 100 mm\nlens 100 mm\ngap 200 mm\nlens 100 mm\ngap 220 mm\nlens 120 mm\ngap 170 mm",
+]

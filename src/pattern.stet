@@ -1,0 +1,57 @@
+// The light in one plane across the bench: the sum of the modes, each with its own Gouy phase.
+//
+// The field is taken to vary as exp(i(wt - kz)), so a Gouy phase adds to a mode's phase. The phase
+// that all modes share, from kz and from the wavefront's curvature, is left out.
+import ./beam { Beam }
+import ./mix { Mix, Order }
+
+// A complex amplitude.
+pub data Amplitude { re: F64, im: F64 }
+
+pub Amplitude is vector
+
+pub const dark = Amplitude { re: 0, im: 0 }
+
+fn Amplitude.turned(phase: F64) -> Amplitude { Amplitude { re: phase.cos(), im: phase.sin() } }
+
+pub fn Amplitude.power(self) -> F64 { @re * @re + @im * @im }
+
+pub fn Amplitude.phase(self) -> F64 { @im.atan2(@re) }
+
+type Term { m: Order, n: Order, amplitude: Amplitude }
+
+pub type Pattern {
+  terms: List<Term>,
+  pub readonly highest_order: Order,
+  // The meters in one unit of the Hermite functions' argument.
+  pub readonly unit: F64,
+}
+
+pub fn Pattern.new(mix: Mix, beam: Beam) -> Pattern {
+  var terms = List<Term>(), highest_order: Order = 0
+  for mode in mix.modes {
+    if mode.weight == 0 { continue }
+    amplitude = Amplitude.turned(mode.phase + mode.gouy(beam)) * mode.weight
+    terms.push(Term { m: mode.m, n: mode.n, amplitude })
+    highest_order = max(highest_order, max(mode.m, mode.n))
+  }
+
+  Pattern { terms, highest_order, unit: beam.radius() / 2.0.sqrt() }
+}
+
+// The field along one line of constant y, as an amplitude for each Hermite function of x.
+pub type Line { amplitudes: List<Amplitude> }
+
+// `at_y` holds the Hermite functions at that y, up to the pattern's highest order.
+pub fn Pattern.line(self, at_y: [F64]) -> Line {
+  var amplitudes = List.filled(@highest_order + 1, dark)
+  for term in @terms { amplitudes[term.m] += term.amplitude * at_y[term.n] }
+  Line { amplitudes }
+}
+
+// `at_x` holds the Hermite functions at that x. The result's power is per square unit.
+pub fn Line.field(self, at_x: [F64]) -> Amplitude {
+  var field = dark
+  for order, amplitude in @amplitudes { field += amplitude * at_x[order] }
+  field
+}
