@@ -17,13 +17,13 @@ const focus_table = """
   HG0,0  80.00   0.00
   HG1,0  20.00  90.00
 
-                 z         w        R    Gouy   HG0,0   HG1,0
-                mm        mm       mm     deg     deg     deg
-  input          0       0.5     flat    0.00    0.00    0.00
-  gap 100 mm   100   0.50162    15504    4.61    4.61    9.21
-  lens 200 mm  100   0.50162  -202.61    4.61    4.61    9.21
-  plane 1      300  0.080571      400   90.00   90.00  180.00
-  gap 400 mm   500    0.5144   207.64  166.41  166.41  332.82
+                 z         w       Wx        Wy        R    Gouy   HG0,0   HG1,0
+                mm        mm       mm        mm       mm     deg     deg     deg
+  input          0       0.5  0.59161       0.5     flat    0.00    0.00    0.00
+  gap 100 mm   100   0.50162  0.59265   0.50162    15504    4.61    4.61    9.21
+  lens 200 mm  100   0.50162  0.59265   0.50162  -202.61    4.61    4.61    9.21
+  plane 1      300  0.080571  0.07024  0.080571      400   90.00   90.00  180.00
+  gap 400 mm   500    0.5144  0.60092    0.5144   207.64  166.41  166.41  332.82
   """
 
 fn with_bench(text: Str, scene: fn()) {

@@ -18,6 +18,9 @@ pub fn Amplitude.power(self) -> F64 { @re * @re + @im * @im }
 
 pub fn Amplitude.phase(self) -> F64 { @im.atan2(@re) }
 
+// The real part of one amplitude times the other's conjugate.
+fn Amplitude.dot(self, other: Amplitude) -> F64 { @re * other.re + @im * other.im }
+
 type Term { m: Order, n: Order, amplitude: Amplitude }
 
 pub type Pattern {
@@ -37,6 +40,31 @@ pub fn Pattern.new(mix: Mix, beam: Beam) -> Pattern {
   }
 
   Pattern { terms, highest_order, unit: beam.radius() / 2.0.sqrt() }
+}
+
+// The same pattern with x and y exchanged.
+pub fn Pattern.transposed(self) -> Pattern {
+  Pattern { ..self, terms: @terms.map(term => Term { ..term, m: term.n, n: term.m }) }
+}
+
+// Twice the standard deviation of the light along x, in meters. For the fundamental mode that's the
+// beam's radius.
+pub fn Pattern.half_width(self) -> F64 {
+  by_orders = Map.of(@terms, term => ((Int(term.m), Int(term.n)), term.amplitude))
+
+  // Multiplying by x links each Hermite function only to its two neighbors, so the moments are sums
+  // over modes that are at most two orders apart.
+  var mean = 0.0, mean_square = 0.0
+  for term in @terms {
+    m = F64(term.m)
+    one_up = by_orders.get((term.m + 1, term.n)) else dark
+    two_up = by_orders.get((term.m + 2, term.n)) else dark
+    mean += term.amplitude.dot(one_up) * (2 * (m + 1)).sqrt()
+    mean_square += term.amplitude.power() * (m + 0.5)
+    mean_square += term.amplitude.dot(two_up) * ((m + 1) * (m + 2)).sqrt()
+  }
+
+  2 * (mean_square - mean * mean).sqrt() * @unit
 }
 
 // The field along one line of constant y, as an amplitude for each Hermite function of x.

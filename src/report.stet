@@ -6,6 +6,7 @@ import ./bench { Bench }
 import ./layout { Part }
 import ./length { Meters, in_millimeters }
 import ./mix { Mix }
+import ./pattern { Pattern }
 import ./tracing { Trace }
 
 type Row { name: Text, at: Meters, beam: Beam }
@@ -24,8 +25,8 @@ fn mode_table(mix: Mix) -> Text {
 }
 
 fn beam_table(bench: Bench, path: Trace) -> Text {
-  var headings: List<Text> = ["", "z", "w", "R", "Gouy"]
-  var units: List<Text> = ["", "mm", "mm", "mm", "deg"]
+  var headings: List<Text> = ["", "z", "w", "Wx", "Wy", "R", "Gouy"]
+  var units: List<Text> = ["", "mm", "mm", "mm", "mm", "mm", "deg"]
   for mode in bench.mix.modes {
     headings.push(mode.name())
     units.push("deg")
@@ -37,10 +38,13 @@ fn beam_table(bench: Bench, path: Trace) -> Text {
 }
 
 fn Row.cells(self, mix: Mix) -> List<Text> {
+  pattern = Pattern(mix, @beam)
   beam_cells: List<Text> = [
     @name,
     in_millimeters(@at),
     millimeters(@beam.radius()),
+    millimeters(pattern.half_width()),
+    millimeters(pattern.transposed().half_width()),
     if @beam.wavefront_radius() is some(radius) { millimeters(radius) } else { "flat" },
     degrees(@beam.gouy),
   ]
