@@ -1,0 +1,33 @@
+// Puts a picture's intensities on a scale of their own.
+
+pub type Intensity = F64 where 0 <= it <= F64.max_value()
+
+// A place on a scale, from its bottom to its top.
+pub type Level = F64 where 0 <= it <= 1
+
+pub type Exposure { pub readonly intensities: List<Intensity>, pub readonly top: Intensity }
+  claim every intensity in @intensities { intensity <= @top }
+
+pub fn Exposure.new(take intensities: List<Intensity>) -> Exposure {
+  claim identical(result.intensities, old intensities)
+
+  // The scale is no taller than it has to be.
+  claim result.top == 0 or any intensity in result.intensities { intensity == result.top }
+
+  var top: Intensity = 0
+  for intensity in intensities {
+    if intensity > top { top = intensity }
+  }
+
+  Exposure { intensities, top }
+}
+
+pub fn Exposure.level(self, index: Size) -> Level {
+  require index < @intensities.size
+
+  // Nothing is clipped, and yet no level is past the top of the scale.
+  claim never panics
+  claim result == if @top == 0 { 0 } else { @intensities[index] / @top }
+
+  if @top == 0 { 0 } else { @intensities[index] / @top }
+}
