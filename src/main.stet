@@ -1,20 +1,43 @@
-// beam-modes BENCH
+// beam-modes BENCH FOLDER
 import cli
 import io
 import system
 import ./bench
+import ./pattern { Pattern }
+import ./picture { Picture }
 import ./refusal
 import ./report
+import ./section
 import ./tracing { Trace }
 
-// Traces a laser beam through the gaps and lenses in a bench file.
-data Options { bench: cli.File }
+// Traces a mix of laser modes through the gaps and lenses in a bench file, saves pictures of it,
+// and prints its widths and phases.
+data Options {
+  bench: cli.File,   // the bench file
+  folder: cli.File,  // where to save the pictures
+}
 
-Options is cli.Cli { bench as "BENCH" }
+Options is cli.Cli { bench as "BENCH", folder as "FOLDER" }
+
+type WouldOverwriteBench {}
+
+fn save(picture: Picture, name: Str, options: Options) {
+  file: Path = "{options.folder.path()}/{name}"
+  if io.is_same_file(file, options.bench.path()) { fail WouldOverwriteBench {} }
+  io.save(file, picture.ppm(), durable: false)
+}
 
 fn run(options: Options) {
   setup = bench.parse(io.read(options.bench.path()).utf8_lossy())
-  io.write_stdout(report.tables(setup, Trace(setup)))
+  path = Trace(setup)
+
+  io.make_folders(options.folder.path())
+  for index, plane in setup.layout.planes {
+    picture = section.draw(Pattern(setup.mix, path.beam_at(plane.at)))
+    save(picture, "plane-{index + 1}.ppm", options)
+  }
+
+  io.write_stdout(report.tables(setup, path))
 }
 
 fn report_error(exit_code: u8, message: Str) -> u8 {
@@ -27,6 +50,7 @@ fn main() -> u8 {
     return match failure {
       refusal.Refusal(e) => report_error(1, e.message())
       refusal.Missing(e) => report_error(1, e.message)
+      WouldOverwriteBench(_) => report_error(2, "a picture would overwrite the bench file")
       io.Error(e) => report_error(2, "{e}")
     }
   }

@@ -1,5 +1,5 @@
 // These tests run the real main on a simulated machine.
-import server/scenarios { CommandResult, run_command }
+import server/scenarios { CommandResult, read_file, read_file_bytes, run_command, write_file }
 
 const focus = """
   waist 0.5 mm
@@ -32,25 +32,54 @@ fn with_bench(text: Str, scene: fn()) {
 
 test "the table has a row for the input, each element and each plane" with scenarios {
   with_bench(focus, () => {
-    expect run_command("bench") == CommandResult { stdout: "{focus_table}\n" }
+    expect run_command("bench out") == CommandResult { stdout: "{focus_table}\n" }
   })
 }
 
-test "a bad bench is refused by line number" with scenarios {
+test "a bad bench is refused by line number, and nothing is drawn" with scenarios {
   (line, message) = each(
     ("gap -5 mm", "a gap can't be negative"),
     ("plane 501 mm", "the plane is outside the bench, which runs from 0 to 500 mm"),
     ("lens 50", "expected a line such as `lens 100 mm`"),
   )
   with_bench("{focus}\n{line}", () => {
-    expect run_command("bench")
+    expect run_command("bench out")
       == CommandResult { exit_code: 1, stderr: "beam-modes: line 8: {message}\n" }
+    expect read_file_bytes("out/plane-1.ppm") is none
   })
 }
 
 test "a file that can't be read exits with 2" with scenarios {
   with_bench(focus, () => {
-    expect run_command("x")
+    expect run_command("x out")
       == CommandResult { exit_code: 2, stderr: "beam-modes: \"x\": no such file or folder\n" }
+  })
+}
+
+// Reads a header as another program would, and compares it with the rest of the file.
+fn is_whole_ppm(name: Str) -> Bool {
+  file = read_file_bytes(name) else return false
+  ["P6", size, "255", ..] = file.first_items(20).utf8_lossy().split('\n').list() else return false
+  [some(width), some(height)] = size.words().map(word => word.to_int()) else return false
+  file.size == "P6\n{size}\n255\n".size + 3 * width * height
+}
+
+test "each plane gets a picture, numbered in the file's order" with scenarios {
+  with_bench("{focus}\nplane 0 mm", () => {
+    expect run_command("bench out").exit_code == 0
+    expect is_whole_ppm("out/plane-1.ppm") and is_whole_ppm("out/plane-2.ppm")
+
+    write_file("other", focus.replace("plane 300", "plane 0"))
+    expect run_command("other again").exit_code == 0
+    expect read_file_bytes("out/plane-2.ppm") == read_file_bytes("again/plane-1.ppm")
+    expect read_file_bytes("out/plane-1.ppm") != read_file_bytes("again/plane-1.ppm")
+  })
+}
+
+test "the bench file isn't overwritten" with scenarios {
+  with_bench(focus, () => {
+    write_file("plane-1.ppm", focus)
+    expect run_command("plane-1.ppm .").exit_code == 2
+    expect read_file("plane-1.ppm") == focus
   })
 }

@@ -3,10 +3,12 @@
 set -eu
 
 printf 'waist 0.5 mm\ngap 100 mm\nplane 100 mm\nmode 0 0 weight 1 phase 0 deg\n' > good.bench
-"$PROGRAM" good.bench > table
+"$PROGRAM" good.bench good > table
+test -s good/plane-1.ppm
 
 printf 'waist 0.5 mm\ngap -100 mm\n' > bad.bench
 code=0
-"$PROGRAM" bad.bench 2> error || code=$?
+"$PROGRAM" bad.bench bad 2> error || code=$?
 test "$code" = 1
 grep -q 'line 2: ' error
+test ! -e bad

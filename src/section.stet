@@ -1,0 +1,56 @@
+// The cross-section at a marked plane: intensity on the left, and phase on the right.
+import math { pi, tau }
+import ./chart
+import ./exposure { Exposure, Intensity }
+import ./hermite
+import ./palette
+import ./pattern { Amplitude, Pattern }
+import ./picture { Area, Picture }
+
+// It's odd, so that one pixel is on the beam's axis.
+const side = 481
+
+const intensity_plot = Area { left: 120, top: 76, width: side, height: side }
+const phase_plot = Area { ..intensity_plot, left: 870 }
+
+// The field at each pixel, in rows from the top. x runs to the right and y runs up.
+fn sample(pattern: Pattern) -> List<Amplitude> {
+  step = 2 * hermite.reach(pattern.highest_order) / F64(side)
+  columns = List.filled_by(
+    side,
+    column => hermite.values(pattern.highest_order, F64(column - side / 2) * step),
+  )
+  var fields = List<Amplitude>()
+  for at_y in reverse columns {
+    line = pattern.line(at_y)
+    for at_x in columns { fields.push(line.field(at_x)) }
+  }
+
+  fields
+}
+
+// The intensities are in watts per square millimeter, for a beam of one watt.
+fn expose(fields: [Amplitude], pattern: Pattern) -> Exposure {
+  square_millimeters = (pattern.unit * 1000).powi(2)
+  Exposure(fields.map(field => Intensity(field.power() / square_millimeters)))
+}
+
+pub fn draw(pattern: Pattern) -> Picture {
+  fields = sample(pattern)
+  exposure = expose(fields, pattern)
+  var picture = Picture(phase_plot.right() + 110, phase_plot.bottom() + 64, chart.background)
+
+  picture.paint(intensity_plot, (column, row) => palette.heat(exposure.level(row * side + column)))
+  chart.frame(edit picture, intensity_plot)
+  chart.color_bar(edit picture, intensity_plot, palette.heat)
+
+  picture.paint(phase_plot, (column, row) => {
+    index = row * side + column
+    palette.hue(fields[index].phase(), exposure.level(index))
+  })
+
+  chart.frame(edit picture, phase_plot)
+  chart.color_bar(edit picture, phase_plot, level => palette.hue(level * tau - pi, 1))
+
+  picture
+}
