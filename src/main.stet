@@ -8,6 +8,7 @@ import ./picture { Picture }
 import ./refusal
 import ./report
 import ./section
+import ./side_view
 import ./tracing { Trace }
 
 // Traces a mix of laser modes through the gaps and lenses in a bench file, saves pictures of it,
@@ -32,6 +33,7 @@ fn run(options: Options) {
   path = Trace(setup)
 
   io.make_folders(options.folder.path())
+  save(side_view.draw(setup, path), "side.ppm", options)
   for index, plane in setup.layout.planes {
     picture = section.draw(Pattern(setup.mix, path.beam_at(plane.at)))
     save(picture, "plane-{index + 1}.ppm", options)

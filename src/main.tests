@@ -45,7 +45,7 @@ test "a bad bench is refused by line number, and nothing is drawn" with scenario
   with_bench("{focus}\n{line}", () => {
     expect run_command("bench out")
       == CommandResult { exit_code: 1, stderr: "beam-modes: line 8: {message}\n" }
-    expect read_file_bytes("out/plane-1.ppm") is none
+    expect read_file_bytes("out/side.ppm") is none and read_file_bytes("out/plane-1.ppm") is none
   })
 }
 
@@ -64,9 +64,11 @@ fn is_whole_ppm(name: Str) -> Bool {
   file.size == "P6\n{size}\n255\n".size + 3 * width * height
 }
 
-test "each plane gets a picture, numbered in the file's order" with scenarios {
+test "there's a side view, and a picture of each plane, numbered in the file's order"
+    with scenarios {
   with_bench("{focus}\nplane 0 mm", () => {
     expect run_command("bench out").exit_code == 0
+    expect is_whole_ppm("out/side.ppm")
     expect is_whole_ppm("out/plane-1.ppm") and is_whole_ppm("out/plane-2.ppm")
 
     write_file("other", focus.replace("plane 300", "plane 0"))

@@ -83,3 +83,7 @@ pub fn Line.field(self, at_x: [F64]) -> Amplitude {
   for order, amplitude in @amplitudes { field += amplitude * at_x[order] }
   field
 }
+
+// The power along the whole line, per unit of y. The Hermite functions are orthonormal, so they
+// don't interfere in this sum.
+pub fn Line.power(self) -> F64 { @amplitudes.sum(amplitude => amplitude.power()) }

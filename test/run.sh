@@ -4,6 +4,7 @@ set -eu
 
 printf 'waist 0.5 mm\ngap 100 mm\nplane 100 mm\nmode 0 0 weight 1 phase 0 deg\n' > good.bench
 "$PROGRAM" good.bench good > table
+test -s good/side.ppm
 test -s good/plane-1.ppm
 
 printf 'waist 0.5 mm\ngap -100 mm\n' > bad.bench

@@ -1,0 +1,65 @@
+// The intensity along the whole bench, seen from the side and from above.
+import ./bench { Bench }
+import ./chart
+import ./exposure { Exposure, Intensity, Level }
+import ./hermite
+import ./length { Meters }
+import ./palette
+import ./pattern { Pattern }
+import ./picture { Area, Picture, Pixel }
+import ./projection { Projector }
+import ./tracing { Trace }
+
+const columns = 1120
+
+// It's odd, so that a tight focus lands in one row.
+const rows = 261
+
+const from_side = Area { left: 120, top: 100, width: columns, height: rows }
+const from_above = Area { ..from_side, top: from_side.bottom() + 28 }
+
+// Half of a plot's height in meters, which is enough for the beam at its widest.
+fn half_height(bench: Bench, path: Trace) -> F64 {
+  // In a gap, a beam is widest at one of the ends.
+  var widest = path.input
+  for stop in path.stops {
+    if stop.beam.radius() > widest.radius() { widest = stop.beam }
+  }
+
+  pattern = Pattern(bench.mix, widest)
+  hermite.reach(pattern.highest_order) * pattern.unit
+}
+
+fn middle_of(column: Int, bench_length: Meters) -> Meters {
+  bench_length.mul_div(2 * column + 1, 2 * columns, :down) else panic("it's less than the length")
+}
+
+// Both plots share a scale. Each column has its rows from the side, and then its rows from above.
+fn expose(bench: Bench, path: Trace) -> Exposure {
+  projector = Projector(Pattern(bench.mix, path.input).highest_order)
+  pixel_height = 2 * half_height(bench, path) / F64(rows)
+  var intensities = List.filled(columns, List<Intensity>())
+  intensities.parallel_each((column, edit both) => {
+    pattern = Pattern(bench.mix, path.beam_at(middle_of(column, bench.layout.length)))
+    both = projector.column(pattern, rows, pixel_height)
+      + projector.column(pattern.transposed(), rows, pixel_height)
+  })
+
+  Exposure(intensities.join([]))
+}
+
+// A focus can be a hundred times as bright as the rest of the beam, so the dim end is lifted.
+fn shade(level: Level) -> Pixel { palette.heat(level.sqrt()) }
+
+pub fn draw(bench: Bench, path: Trace) -> Picture {
+  exposure = expose(bench, path)
+  var picture = Picture(from_above.right() + 170, from_above.bottom() + 64, chart.background)
+  for index, plot in [from_side, from_above] {
+    picture.paint(plot, (column, row) => shade(exposure.level((2 * column + index) * rows + row)))
+    chart.frame(edit picture, plot)
+  }
+
+  both_plots = Area { ..from_side, height: from_above.bottom() - from_side.top }
+  chart.color_bar(edit picture, both_plots, shade)
+  picture
+}
