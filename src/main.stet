@@ -35,8 +35,9 @@ fn run(options: Options) {
   io.make_folders(options.folder.path())
   save(side_view.draw(setup, path), "side.ppm", options)
   for index, plane in setup.layout.planes {
-    picture = section.draw(Pattern(setup.mix, path.beam_at(plane.at)))
-    save(picture, "plane-{index + 1}.ppm", options)
+    beam = path.beam_at(plane.at)
+    title = report.plane_title(index + 1, plane.at, beam)
+    save(section.draw(Pattern(setup.mix, beam), title), "plane-{index + 1}.ppm", options)
   }
 
   io.write_stdout(report.tables(setup, path))

@@ -71,9 +71,9 @@ test "there's a side view, and a picture of each plane, numbered in the file's o
     expect is_whole_ppm("out/side.ppm")
     expect is_whole_ppm("out/plane-1.ppm") and is_whole_ppm("out/plane-2.ppm")
 
-    write_file("other", focus.replace("plane 300", "plane 0"))
+    write_file("other", "plane 400 mm\n{focus.replace("plane 300", "plane 0")}")
     expect run_command("other again").exit_code == 0
-    expect read_file_bytes("out/plane-2.ppm") == read_file_bytes("again/plane-1.ppm")
+    expect read_file_bytes("out/plane-2.ppm") == read_file_bytes("again/plane-2.ppm")
     expect read_file_bytes("out/plane-1.ppm") != read_file_bytes("again/plane-1.ppm")
   })
 }

@@ -3,6 +3,7 @@
 // The field is taken to vary as exp(i(wt - kz)), so a Gouy phase adds to a mode's phase. The phase
 // that all modes share, from kz and from the wavefront's curvature, is left out.
 import ./beam { Beam }
+import ./hermite
 import ./mix { Mix, Order }
 
 // A complex amplitude.
@@ -41,6 +42,9 @@ pub fn Pattern.new(mix: Mix, beam: Beam) -> Pattern {
 
   Pattern { terms, highest_order, unit: beam.radius() / 2.0.sqrt() }
 }
+
+// How far from the axis there's any light worth drawing, in meters.
+pub fn Pattern.reach(self) -> F64 { hermite.reach(@highest_order) * @unit }
 
 // The same pattern with x and y exchanged.
 pub fn Pattern.transposed(self) -> Pattern {

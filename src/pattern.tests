@@ -1,6 +1,5 @@
 import ./bench
 import ./diffraction { position, samples }
-import ./hermite
 import ./tracing { Trace }
 
 test "the field's size and phase are what the Huygens-Fresnel integral gives" {

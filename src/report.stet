@@ -15,6 +15,11 @@ pub fn tables(bench: Bench, path: Trace) -> Text {
   "{mode_table(bench.mix)}\n{beam_table(bench, path)}"
 }
 
+pub fn plane_title(number: Int, at: Meters, beam: Beam) -> Text {
+  "plane {number}, z = {in_millimeters(at)} mm, w = {millimeters(beam.radius())} mm, "
+    + "Gouy phase {degrees(beam.gouy)} deg"
+}
+
 fn mode_table(mix: Mix) -> Text {
   var lines: List<List<Text>> = [["", "power", "phase"], ["", "%", "deg"]]
   for mode in mix.modes {

@@ -1,6 +1,6 @@
 // The cross-section at a marked plane: intensity on the left, and phase on the right.
 import math { pi, tau }
-import ./chart
+import ./chart { Span }
 import ./exposure { Exposure, Intensity }
 import ./hermite
 import ./palette
@@ -10,7 +10,7 @@ import ./picture { Area, Picture }
 // It's odd, so that one pixel is on the beam's axis.
 const side = 481
 
-const intensity_plot = Area { left: 120, top: 76, width: side, height: side }
+const intensity_plot = Area { left: 120, top: 84, width: side, height: side }
 const phase_plot = Area { ..intensity_plot, left: 870 }
 
 // The field at each pixel, in rows from the top. x runs to the right and y runs up.
@@ -35,22 +35,36 @@ fn expose(fields: [Amplitude], pattern: Pattern) -> Exposure {
   Exposure(fields.map(field => Intensity(field.power() / square_millimeters)))
 }
 
-pub fn draw(pattern: Pattern) -> Picture {
+pub fn draw(pattern: Pattern, title: Str) -> Picture {
   fields = sample(pattern)
   exposure = expose(fields, pattern)
-  var picture = Picture(phase_plot.right() + 110, phase_plot.bottom() + 64, chart.background)
+  var picture = Picture(phase_plot.right() + 120, phase_plot.bottom() + 64, chart.background)
+  chart.label(edit picture, title, intensity_plot.left, 16)
 
   picture.paint(intensity_plot, (column, row) => palette.heat(exposure.level(row * side + column)))
-  chart.frame(edit picture, intensity_plot)
-  chart.color_bar(edit picture, intensity_plot, palette.heat)
+  draw_axes(edit picture, intensity_plot, pattern, "intensity (W/mm² for a 1 W beam)")
+  chart.color_bar(edit picture, intensity_plot, Span { low: 0, high: exposure.top }, palette.heat)
 
   picture.paint(phase_plot, (column, row) => {
     index = row * side + column
     palette.hue(fields[index].phase(), exposure.level(index))
   })
 
-  chart.frame(edit picture, phase_plot)
-  chart.color_bar(edit picture, phase_plot, level => palette.hue(level * tau - pi, 1))
+  draw_axes(edit picture, phase_plot, pattern, "phase (deg), less wavefront curvature")
+  chart.color_bar(
+    edit picture,
+    phase_plot,
+    Span.around_zero(180),
+    level => palette.hue(level * tau - pi, 1),
+  )
 
   picture
+}
+
+fn draw_axes(edit picture: Picture, plot: Area, pattern: Pattern, heading: Str) {
+  millimeters = Span.around_zero(pattern.reach() * 1000)
+  chart.frame(edit picture, plot)
+  chart.label(edit picture, heading, plot.left + 12, plot.top - 30)
+  chart.left_axis(edit picture, plot, millimeters, "y (mm)")
+  chart.bottom_axis(edit picture, plot, millimeters, "x (mm)")
 }

@@ -1,8 +1,7 @@
 // The intensity along the whole bench, seen from the side and from above.
 import ./bench { Bench }
-import ./chart
+import ./chart { Span }
 import ./exposure { Exposure, Intensity, Level }
-import ./hermite
 import ./length { Meters }
 import ./palette
 import ./pattern { Pattern }
@@ -10,13 +9,16 @@ import ./picture { Area, Picture, Pixel }
 import ./projection { Projector }
 import ./tracing { Trace }
 
+const title = "intensity from the side (y) and from above (x), in W/mm for a 1 W beam"
+
 const columns = 1120
 
 // It's odd, so that a tight focus lands in one row.
 const rows = 261
 
 const from_side = Area { left: 120, top: 100, width: columns, height: rows }
-const from_above = Area { ..from_side, top: from_side.bottom() + 28 }
+const from_above = Area { ..from_side, top: from_side.bottom() + 52 }
+const both_plots = Area { ..from_side, height: from_above.bottom() - from_side.top }
 
 // Half of a plot's height in meters, which is enough for the beam at its widest.
 fn half_height(bench: Bench, path: Trace) -> F64 {
@@ -26,8 +28,7 @@ fn half_height(bench: Bench, path: Trace) -> F64 {
     if stop.beam.radius() > widest.radius() { widest = stop.beam }
   }
 
-  pattern = Pattern(bench.mix, widest)
-  hermite.reach(pattern.highest_order) * pattern.unit
+  Pattern(bench.mix, widest).reach()
 }
 
 fn middle_of(column: Int, bench_length: Meters) -> Meters {
@@ -54,12 +55,17 @@ fn shade(level: Level) -> Pixel { palette.heat(level.sqrt()) }
 pub fn draw(bench: Bench, path: Trace) -> Picture {
   exposure = expose(bench, path)
   var picture = Picture(from_above.right() + 170, from_above.bottom() + 64, chart.background)
-  for index, plot in [from_side, from_above] {
+  chart.label(edit picture, title, from_side.left, 16)
+
+  across = Span.around_zero(half_height(bench, path) * 1000)
+  for index, (plot, axis) in [(from_side, "y (mm)"), (from_above, "x (mm)")] {
     picture.paint(plot, (column, row) => shade(exposure.level((2 * column + index) * rows + row)))
     chart.frame(edit picture, plot)
+    chart.left_axis(edit picture, plot, across, axis)
   }
 
-  both_plots = Area { ..from_side, height: from_above.bottom() - from_side.top }
-  chart.color_bar(edit picture, both_plots, shade)
+  along = Span { low: 0, high: F64(bench.layout.length) * 1000 }
+  chart.bottom_axis(edit picture, from_above, along, "z (mm)", most_steps: 12)
+  chart.color_bar(edit picture, both_plots, Span { low: 0, high: exposure.top }, shade)
   picture
 }

@@ -1,0 +1,21 @@
+fn tick_labels(span: Span, most_steps: Int) -> Text { span.ticks(most_steps).map(number).join(" ") }
+
+expect tick_labels(Span { low: 0, high: 500 }, 5) == "0 100 200 300 400 500"
+expect tick_labels(Span { low: 0, high: 0.3 }, 4) == "0 0.1 0.2 0.3"
+expect tick_labels(Span.around_zero(1.3), 6) == "-1 -0.5 0 0.5 1"
+expect tick_labels(Span.around_zero(3e-9), 4) == "-2e-09 0 2e-09"
+expect tick_labels(Span { low: 0, high: 0 }, 5) == "0"
+
+test "a span's ends and middle fall in the first, last and middle pixels" {
+  expect [-2.0, 0.0, 2.0].map(value => Span.around_zero(2).pixel(value, 11)) == [0, 5, 10]
+}
+
+test "a color bar runs from the bottom of its scale up to the top" {
+  var picture = Picture(200, 100, background)
+  plot = Area { left: 10, top: 20, width: 10, height: 51 }
+  color_bar(edit picture, plot, Span { low: 0, high: 1 }, level => {
+    Pixel { red: u8((level * 100).round().to_int_clamped(0, 100)), green: 0, blue: 0 }
+  })
+
+  expect [20, 45, 70].map(y => Int(picture.get(40, y).red)) == [100, 50, 0]
+}
