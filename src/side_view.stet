@@ -3,6 +3,7 @@ import ./bench { Bench }
 import ./chart { Span }
 import ./exposure { Exposure, Intensity, Level }
 import ./length { Meters }
+import ./marks { Mark }
 import ./palette
 import ./pattern { Pattern }
 import ./picture { Area, Picture, Pixel }
@@ -52,6 +53,23 @@ fn expose(bench: Bench, path: Trace) -> Exposure {
 // A focus can be a hundred times as bright as the rest of the beam, so the dim end is lifted.
 fn shade(level: Level) -> Pixel { palette.heat(level.sqrt()) }
 
+fn millimeters(length: Meters) -> F64 { F64(length) * 1000 }
+
+fn lens_marks(path: Trace) -> List<Mark> {
+  path.stops.filter_map(stop => {
+    :lens(focal_length) = stop.part else return none
+    Mark { at: millimeters(stop.at), label: "f={chart.number(millimeters(focal_length))}" }
+  })
+}
+
+fn plane_marks(bench: Bench) -> List<Mark> {
+  planes = bench.layout.planes
+  List.filled_by(planes.size, index => Mark {
+    at: millimeters(planes[index].at),
+    label: "{index + 1}",
+  })
+}
+
 pub fn draw(bench: Bench, path: Trace) -> Picture {
   exposure = expose(bench, path)
   var picture = Picture(from_above.right() + 170, from_above.bottom() + 64, chart.background)
@@ -64,8 +82,10 @@ pub fn draw(bench: Bench, path: Trace) -> Picture {
     chart.left_axis(edit picture, plot, across, axis)
   }
 
-  along = Span { low: 0, high: F64(bench.layout.length) * 1000 }
+  along = Span { low: 0, high: millimeters(bench.layout.length) }
   chart.bottom_axis(edit picture, from_above, along, "z (mm)", most_steps: 12)
   chart.color_bar(edit picture, both_plots, Span { low: 0, high: exposure.top }, shade)
+  marks.draw(edit picture, both_plots, along, :lens, lens_marks(path))
+  marks.draw(edit picture, both_plots, along, :plane, plane_marks(bench))
   picture
 }

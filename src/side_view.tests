@@ -43,3 +43,9 @@ test "the plot is tall enough for a beam that's widest in the middle of the benc
 test "a bench with no length shows the input beam" {
   expect brightness(picture_of(""), from_side, 500, rows / 2) == 3 * 255
 }
+
+test "lenses and planes are marked where they stand" {
+  picture = picture_of("gap 280.5 mm\nlens 1 m\ngap 839.5 mm\nplane 700.5 mm")  // A column is 1 mm.
+  expect picture.get(from_side.left + 280, from_side.top) == marks.Kind.lens.ink
+  expect picture.get(from_side.left + 700, from_side.top) == marks.Kind.plane.ink
+}

@@ -1,0 +1,27 @@
+import shading { black, white }
+
+const plot = Area { left: 50, top: 60, width: 100, height: 20 }
+
+fn marked(background: Pixel, marks: [Mark]) -> Picture {
+  var picture = Picture(200, 80, background)
+  draw(edit picture, plot, Span { low: 0, high: 10 }, :lens, marks)
+  picture
+}
+
+test "a mark is a line at its place, even at an end" {
+  (at, x) = each((0.0, 50), (2.55, 75), (10.0, 149))
+  picture = marked(Pixel.of(black), [Mark { at, label: "1" }])
+  for column in 0..200 {
+    expect (picture.get(column, 70) == Kind.lens.ink) == (column == x)
+  }
+}
+
+test "a mark doesn't dim the light behind it" {
+  expect marked(Pixel.of(white), [Mark { at: 5, label: "1" }]).get(100, 70) == Pixel.of(white)
+}
+
+test "labels don't overlap" {
+  first = Mark { at: 5, label: "11" }
+  expect marked(Pixel.of(black), [Mark { at: 5.5, label: "22" }, first])
+    == marked(Pixel.of(black), [first, Mark { at: 5.5, label: "" }])
+}
