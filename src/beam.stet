@@ -38,6 +38,7 @@ pub fn Beam.radius(self) -> F64 {
 
 // Positive where the beam is spreading, and none where the wavefront is flat.
 pub fn Beam.wavefront_radius(self) -> F64? {
-  if @past_waist == 0 { return none }
+  // Rounding leaves a beam that's been relayed to a waist a hair to one side of it.
+  if @past_waist.abs() <= @rayleigh_range * 1e-9 { return none }
   @past_waist + @rayleigh_range.powi(2) / @past_waist
 }

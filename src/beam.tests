@@ -30,3 +30,8 @@ test "each 4f relay restores the waist and adds half a turn, with no wrapping" {
     expect beam.radius().is_near(1e-3, 1e-12)
   }
 }
+
+test "a waist that's reached through lenses is flat too" {
+  focused = Beam.at_waist(632.8e-9, 1e-3).after_gap(0.05).after_lens(0.05).after_gap(0.05)
+  expect focused.wavefront_radius() is none
+}
