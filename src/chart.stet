@@ -84,15 +84,21 @@ pub fn left_axis(edit picture: Picture, plot: Area, span: Span, name: Str) {
   label(edit picture, name, plot.left - label_offset - font.width(name), plot.top - 30)
 }
 
-// Draws a bar to the right of a plot, whose top row has the color of level 1.
-pub fn color_bar(edit picture: Picture, plot: Area, span: Span, shade: fn(Level) -> Pixel) {
+// Draws a bar to the right of a plot. `shade` and `value` give the color and the label at each
+// level, and its top row is level 1.
+pub fn color_bar(
+  edit picture: Picture,
+  plot: Area,
+  shade: fn(Level) -> Pixel,
+  value: fn(Level) -> F64,
+) {
   bar = Area { ..plot, left: plot.right() + 16, width: 18 }
   picture.paint(bar, (_, row) => shade(1 - F64(row) / F64(bar.height - 1)))
   frame(edit picture, bar)
   for quarter in 0..=4 {
     y = bar.bottom() - 1 - quarter * (bar.height - 1) / 4
     picture.fill(Area { left: bar.right(), top: y, width: tick_length, height: 1 }, rule)
-    text = printf.format_double(span.low + (span.high - span.low) * F64(quarter) / 4, 'g', 4)
+    text = printf.format_double(value(F64(quarter) / 4), 'g', 4)
     label(edit picture, text, bar.right() + label_offset, y - font.digit_height / 2)
   }
 }

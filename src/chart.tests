@@ -10,12 +10,13 @@ test "a span's ends and middle fall in the first, last and middle pixels" {
   expect [-2.0, 0.0, 2.0].map(value => Span.around_zero(2).pixel(value, 11)) == [0, 5, 10]
 }
 
+fn reddened(level: Level) -> Pixel {
+  Pixel { red: u8((level * 100).round().to_int_clamped(0, 100)), green: 0, blue: 0 }
+}
+
 test "a color bar runs from the bottom of its scale up to the top" {
   var picture = Picture(200, 100, background)
   plot = Area { left: 10, top: 20, width: 10, height: 51 }
-  color_bar(edit picture, plot, Span { low: 0, high: 1 }, level => {
-    Pixel { red: u8((level * 100).round().to_int_clamped(0, 100)), green: 0, blue: 0 }
-  })
-
+  color_bar(edit picture, plot, reddened, level => level)
   expect [20, 45, 70].map(y => Int(picture.get(40, y).red)) == [100, 50, 0]
 }

@@ -43,7 +43,7 @@ pub fn draw(pattern: Pattern, title: Str) -> Picture {
 
   picture.paint(intensity_plot, (column, row) => palette.heat(exposure.level(row * side + column)))
   draw_axes(edit picture, intensity_plot, pattern, "intensity (W/mm² for a 1 W beam)")
-  chart.color_bar(edit picture, intensity_plot, Span { low: 0, high: exposure.top }, palette.heat)
+  chart.color_bar(edit picture, intensity_plot, palette.heat, level => level * exposure.top)
 
   picture.paint(phase_plot, (column, row) => {
     index = row * side + column
@@ -54,8 +54,8 @@ pub fn draw(pattern: Pattern, title: Str) -> Picture {
   chart.color_bar(
     edit picture,
     phase_plot,
-    Span.around_zero(180),
     level => palette.hue(level * tau - pi, 1),
+    level => level * 360 - 180,
   )
 
   picture

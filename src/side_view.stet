@@ -50,8 +50,27 @@ fn expose(bench: Bench, path: Trace) -> Exposure {
   Exposure(intensities.join([]))
 }
 
-// A focus can be a hundred times as bright as the rest of the beam, so the dim end is lifted.
-fn shade(level: Level) -> Pixel { palette.heat(level.sqrt()) }
+// A focus can be a hundred times as bright as the rest of the beam, so the scale is logarithmic,
+// apart from its dim end, which runs straight down to zero.
+type LogScale { gain: F64 }
+
+// Chooses the gain so that the beam shows well where it's dimmest.
+fn LogScale.new(exposure: Exposure) -> LogScale {
+  var dimmest_peak: F64 = exposure.top
+  for column in exposure.intensities.chunks(rows) {
+    dimmest_peak = min(dimmest_peak, column.max_by(value => value) else panic("a plot has rows"))
+  }
+
+  LogScale { gain: 5 * exposure.top / dimmest_peak }
+}
+
+fn LogScale.lift(self, level: Level) -> Level {
+  // The logarithm of a level just under 1 may round to a hair more than that of 1 itself.
+  min((@gain * level).log1p() / @gain.log1p(), 1)
+}
+
+// Undoes `lift`.
+fn LogScale.lower(self, lifted: Level) -> F64 { (lifted * @gain.log1p()).expm1() / @gain }
 
 fn millimeters(length: Meters) -> F64 { F64(length) * 1000 }
 
@@ -72,19 +91,28 @@ fn plane_marks(bench: Bench) -> List<Mark> {
 
 pub fn draw(bench: Bench, path: Trace) -> Picture {
   exposure = expose(bench, path)
+  scale = LogScale(exposure)
   var picture = Picture(from_above.right() + 170, from_above.bottom() + 64, chart.background)
   chart.label(edit picture, title, from_side.left, 16)
 
   across = Span.around_zero(half_height(bench, path) * 1000)
   for index, (plot, axis) in [(from_side, "y (mm)"), (from_above, "x (mm)")] {
-    picture.paint(plot, (column, row) => shade(exposure.level((2 * column + index) * rows + row)))
+    picture.paint(plot, (column, row) => {
+      palette.heat(scale.lift(exposure.level((2 * column + index) * rows + row)))
+    })
+
     chart.frame(edit picture, plot)
     chart.left_axis(edit picture, plot, across, axis)
   }
 
   along = Span { low: 0, high: millimeters(bench.layout.length) }
   chart.bottom_axis(edit picture, from_above, along, "z (mm)", most_steps: 12)
-  chart.color_bar(edit picture, both_plots, Span { low: 0, high: exposure.top }, shade)
+  chart.color_bar(
+    edit picture,
+    both_plots,
+    palette.heat,
+    level => scale.lower(level) * exposure.top,
+  )
   marks.draw(edit picture, both_plots, along, :lens, lens_marks(path))
   marks.draw(edit picture, both_plots, along, :plane, plane_marks(bench))
   picture

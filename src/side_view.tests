@@ -32,7 +32,9 @@ test "a lobe crosses the axis at a focus, in the plot for its own direction" {
 test "a focus that's thinner than a pixel is the top of the scale, and no column is dark" {
   picture = picture_of("lens 5 mm\ngap 20 mm")
   expect brightness(picture, from_side, columns / 4, rows / 2) == 3 * 255
-  for column in 0..columns { expect brightness(picture, from_side, column, rows / 2) > 50 }
+  for column in 0..columns {
+    expect brightness(picture, from_side, column, rows / 2) > 200
+  }
 }
 
 test "the plot is tall enough for a beam that's widest in the middle of the bench" {
@@ -48,4 +50,10 @@ test "lenses and planes are marked where they stand" {
   picture = picture_of("gap 280.5 mm\nlens 1 m\ngap 839.5 mm\nplane 700.5 mm")  // A column is 1 mm.
   expect picture.get(from_side.left + 280, from_side.top) == marks.Kind.lens.ink
   expect picture.get(from_side.left + 700, from_side.top) == marks.Kind.plane.ink
+}
+
+test "the color bar's labels undo the scale's curve" {
+  scale = LogScale { gain: each(5.0, 1300.0) }
+  level: Level = each(0.0, 0.001, 0.4, 1.0)
+  expect scale.lower(scale.lift(level)).is_near(level, 1e-12)
 }
