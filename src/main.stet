@@ -22,6 +22,18 @@ Options is cli.Cli { bench as "BENCH", folder as "FOLDER" }
 
 type WouldOverwriteBench {}
 
+// Nothing is drawn or written until the bench has been accepted.
+claim before picture.Picture.new(_, _, _) { bench.parse returned _ }
+claim before io.make_folders(_, _) { bench.parse returned _ }
+claim before io.save(_, _, _) { bench.parse returned _ }
+
+// Every file that's saved is one picture's whole PPM.
+claim before io.save(_, contents, _) {
+  any Picture.ppm(_) returned file { file == contents }
+}
+
+claim never uses files except [io.read, io.is_same_file, io.make_folders, io.save]
+
 fn save(picture: Picture, name: Str, options: Options) {
   file: Path = "{options.folder.path()}/{name}"
   if io.is_same_file(file, options.bench.path()) { fail WouldOverwriteBench {} }
