@@ -85,3 +85,25 @@ test "the bench file isn't overwritten" with scenarios {
     expect read_file("plane-1.ppm") == focus
   })
 }
+
+test "the smallest and largest lengths are drawn, with their labels" with scenarios {
+  elements = each(
+    "waist 0.001 nm\nwavelength 0.001 nm\ngap 0.001 nm\nplane 0.001 nm",
+    "waist 999999 m\nwavelength 0.001 nm\nlens 0.001 nm\ngap 0.001 nm\nplane 0.001 nm",
+    "waist 1000 m\nlens -999999.123456789 m\ngap 1e6 m\nplane 999999.123456789 m",
+  )
+  with_bench("mode 3 0 weight 1e308 phase -1e308 deg\n{elements}", () => {
+    expect run_command("bench out").exit_code == 0
+    expect is_whole_ppm("out/side.ppm") and is_whole_ppm("out/plane-1.ppm")
+  })
+}
+
+test "a picture that can't be saved exits with 2, and no table is printed" with scenarios {
+  with_bench(focus, () => {
+    write_file("out/plane-1.ppm/in-the-way", "")
+    outcome = run_command("bench out")
+    expect outcome.exit_code == 2
+      and outcome.stdout == ""
+      and outcome.stderr.contains("plane-1.ppm")
+  })
+}
