@@ -12,3 +12,17 @@
 4. Every PPM file is exactly its header plus three bytes per pixel of its stated width and height.
 5. No pixel is brighter than the top of that picture's own scale.
 6. The beam never vanishes from the side view, however tightly it's focused.
+
+## Other rules
+- Weights are relative: the mix is scaled to one watt. A weight can't be negative, and at least one has to be more than 0.
+- A mode, the waist or the wavelength that's given twice is refused.
+- Only one problem is reported: the first unreadable line, or else the first negative gap, or else the first plane that's outside.
+- Lengths are exact to the picometer, and anything finer is rounded away from zero.
+- To keep the numbers in range, a length, a whole bench or a beam radius of more than 1,000 km is refused by line number.
+- A gap may be 0, and a bench may have no elements or no planes.
+- A plane that's where a lens stands shows the beam just after the lens.
+- The field varies as exp(i(ωt − kz)), so a Gouy phase adds to a mode's input phase. The phase plot leaves out kz and the wavefront's curvature.
+- Gouy phases in the table aren't wrapped at 360°. Input phases are.
+- In a cross-section, x runs to the right and y runs up. The phase plot is dimmed by the intensity, on the same scale as the plot beside it.
+- In the side view, a lens's or a plane's label is left out if it would overlap the one before.
+- The folder is made if it's missing. Pictures of the same names are replaced, unless one is the bench file. Other files are left alone, including the pictures of planes that an earlier run had.

@@ -18,7 +18,9 @@ pub fn Element.length(self) -> Length {
   }
 }
 
-spec fn total_length(elements: [Element]) -> Meters { elements.sum(element => element.length()) }
+spec fn total_length(elements: [Element]) -> Meters {
+  elements.sum(element => if element.part is :gap(gap) { gap } else { 0 })
+}
 
 spec fn has_negative_gap(element: Element) -> Bool { element.part is :gap(gap) and gap < 0 }
 
