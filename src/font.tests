@@ -1,16 +1,22 @@
 import shading { black, white }
 
-test "text is drawn from the sheet, two pixels to a dot" {
+// Shows the text's dots as #.
+fn drawn(text: Str) -> Text {
   ink = Pixel.of(white)
-  var picture = Picture(width("1 ²"), digit_height, Pixel.of(black))
-  write(edit picture, "1 ²", 0, 0, ink)
-  drawn = List.filled_by(7, row => {
-    List
-      .filled_by(18, column => if picture.get(2 * column + 1, 2 * row) == ink { "#" } else { "." })
-      .join("")
-  })
+  var picture = Picture(width(text), digit_height, Pixel.of(black))
+  write(edit picture, text, 0, 0, ink)
+  var lines = List.filled(7, Text(""))
+  for row, edit line in lines {
+    for column in 0..6 * text.char_count() {
+      line.push(if picture.get(2 * column + 1, 2 * row) == ink { '#' } else { '.' })
+    }
+  }
 
-  expect drawn.join("\n") == """
+  lines.join("\n")
+}
+
+test "text is drawn from the sheet, two pixels to a dot" {
+  expect drawn("1 ²") == """
     ..#..........##...
     .##............#..
     ..#...........#...
@@ -18,5 +24,18 @@ test "text is drawn from the sheet, two pixels to a dot" {
     ..#...............
     ..#...............
     .###..............
+    """
+}
+
+// The tests that read labels learn their shapes from the sheet, so they wouldn't notice a swap.
+test "each character of a number looks like itself" {
+  expect drawn("0123456789.-+e") == """
+    .###....#....###...###.....#..#####...##..#####..###...###..........................
+    #...#..##...#...#.#...#...##..#......#........#.#...#.#...#...............#.........
+    #..##...#.......#.....#..#.#..####..#........#..#...#.#...#...............#....###..
+    #.#.#...#......#....##..#..#......#.####....#....###...####........###..#####.#...#.
+    ##..#...#.....#.......#.#####.....#.#...#..#....#...#.....#...............#...#####.
+    #...#...#....#....#...#....#..#...#.#...#..#....#...#....#...##...........#...#.....
+    .###...###..#####..###.....#...###...###...#.....###...##....##................###..
     """
 }

@@ -1,5 +1,6 @@
 // These tests run the real main on a simulated machine.
 import server/scenarios { CommandResult, read_file, read_file_bytes, run_command, write_file }
+import ./reading { Image }
 
 const focus = """
   waist 0.5 mm
@@ -56,12 +57,8 @@ test "a file that can't be read exits with 2" with scenarios {
   })
 }
 
-// Reads a header as another program would, and compares it with the rest of the file.
 fn is_whole_ppm(name: Str) -> Bool {
-  file = read_file_bytes(name) else return false
-  ["P6", size, "255", ..] = file.first_items(20).utf8_lossy().split('\n').list() else return false
-  [some(width), some(height)] = size.words().map(word => word.to_int()) else return false
-  file.size == "P6\n{size}\n255\n".size + 3 * width * height
+  read_file_bytes(name) is some(file) and Image.of(file) is not none
 }
 
 test "there's a side view, and a picture of each plane, numbered in the file's order"

@@ -1,5 +1,6 @@
 import ./bench
 import ./picture { Pixel }
+import ./reading { Image }
 import ./tracing { Trace }
 
 const middle = side / 2
@@ -39,4 +40,33 @@ test "the phase plot shows a quarter turn between two modes as opposite hues" {
   behind = pixel_at(picture, phase_plot, -60, 0)
   expect ahead.green > 200 and ahead.blue < 50
   expect behind.blue > 200 and behind.green < 50
+}
+
+test "a Gaussian that's read by the picture's own axes and bar has its true width and peak" {
+  waist = each(3e-9, 0.02, 1.0, 7e8)  // In millimeters.
+  setup = bench.parse("waist {waist} mm\nmode 0 0 weight 1 phase 0 deg")
+  image = Image(draw(Pattern(setup.mix, Trace(setup).input), ""))
+  [plot, bar_frame, _, _] = image.frames() else panic("there are two plots, each with a bar")
+  (across, up, bar) = (image.bottom_axis(plot), image.left_axis(plot), image.bar(bar_frame))
+
+  peak = 2 / (pi * waist * waist)
+  expect bar.top().is_near(peak, peak / 1000)
+  for y in plot.top..plot.bottom() by 24 {
+    for x in plot.left..plot.right() by 24 {
+      expected = peak * (-2 * (across.value(x).hypot(up.value(y)) / waist).powi(2)).exp()
+      expect bar.value(image.get(x, y)).is_near(expected, peak / 100)
+    }
+  }
+}
+
+test "each plot says what it shows, and in what units" {
+  image = Image(draw(pattern_at_end(""), "plane 7"))
+  expect image.title() == "plane 7"
+  for (plot, heading) in [
+    (intensity_plot, "y (mm) intensity (W/mm² for a 1 W beam)"),
+    (phase_plot, "y (mm) phase (deg), less wavefront curvature"),
+  ] {
+    expect image.text(plot.left - 100, plot.right(), plot.top - 23) == heading
+    expect image.text(plot.left, plot.right(), plot.bottom() + 43) == "x (mm)"
+  }
 }

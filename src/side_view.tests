@@ -1,4 +1,6 @@
+import math { pi }
 import ./bench as bench_file
+import ./reading { Image }
 
 fn picture_of(text: Str) -> Picture {
   bench = bench_file.parse("waist 1 mm\nmode 0 0 weight 1 phase 0 deg\n{text}")
@@ -56,4 +58,71 @@ test "the color bar's labels undo the scale's curve" {
   scale = LogScale { gain: each(5.0, 1300.0) }
   level: Level = each(0.0, 0.001, 0.4, 1.0)
   expect scale.lower(scale.lift(level)).is_near(level, 1e-12)
+}
+
+// The textbook's radius of a beam that has a lens at its waist, with z in Rayleigh ranges and the
+// result in waists. The lens's focal length is a quarter of a Rayleigh range.
+fn focused_radius(z: F64) -> F64 { (1 - 4 * z).hypot(z) }
+
+test "a Gaussian that's read by the picture's own axes and bar has its true width and brightness" {
+  (waist, rayleigh_range) = each((2e-4, 3e-3), (1.0, 4000.0), (5e4, 1e9))  // In millimeters.
+  bench = bench_file.parse("""
+    waist {waist} mm
+    wavelength {pi * waist * waist / rayleigh_range} mm
+    mode 0 0 weight 1 phase 0 deg
+    lens {rayleigh_range / 4} mm
+    gap {rayleigh_range * 0.7} mm
+    """)
+  image = Image(draw(bench, Trace(bench)))
+  [upper, bar_frame, lower] = image.frames() else panic("there are two plots and a bar")
+  (along, bar) = (image.bottom_axis(lower), image.bar(bar_frame))
+  expect along.pixel(0) == lower.left
+  expect (along.pixel(rayleigh_range * 0.7) - lower.right()).abs() <= 1
+
+  // A pixel holds the mean over its height, so the top is a little under the narrowest waist's
+  // peak.
+  peak = (2 / pi).sqrt() / (waist * focused_radius(4.0 / 17))
+  expect 0.99 * peak < bar.top() <= peak
+
+  for plot in [upper, lower] {
+    up = image.left_axis(plot)
+    for x in plot.left + 1..plot.right() by 40 {
+      radius = waist * focused_radius(along.value(x) / rayleigh_range)
+      for y in plot.top..plot.bottom() by 3 {
+        expected = (2 / pi).sqrt() / radius * (-2 * (up.value(y) / radius).powi(2)).exp()
+        (low, high) = bar.bounds(image.get(x, y))
+        expect 0.97 * low <= expected <= 1.03 * high
+      }
+    }
+  }
+}
+
+test "the plots say what they show, and the marks say what they are" {
+  image = Image(picture_of("gap 1 m\nlens -75 mm\ngap 1 m\nplane 1.5 m\nplane 0.5 m"))
+  expect image.title() == "intensity from the side (y) and from above (x), in W/mm for a 1 W beam"
+  expect image.text(0, from_side.left, from_side.top - 23) == "y (mm)"
+  expect image.text(0, from_above.left, from_above.top - 23) == "x (mm)"
+  expect image.text(0, from_above.right(), from_above.bottom() + 43) == "z (mm)"
+
+  along = image.bottom_axis(from_above)
+  for (z, rise, label) in [(1000.0, 45, "f=-75"), (1500.0, 23, "1"), (500.0, 23, "2")] {
+    expect image.text(along.pixel(z) - 40, along.pixel(z) + 40, from_side.top - rise) == label
+  }
+}
+
+test "the beam shows in every column, for any mode and however tight its focus" {
+  orders = each("0 0", "100 1")
+  focal_length = each("1e-3", "1e-12")
+  bench = bench_file.parse(
+    "waist 1 m\nmode {orders} weight 1 phase 0 deg\nlens {focal_length} m\ngap {focal_length} m\ngap {focal_length} m"
+  )
+  picture = draw(bench, Trace(bench))
+  for plot in [from_side, from_above] {
+    // The first column has the lens's mark.
+    for column in 1..columns {
+      expect List
+        .filled_by(rows, row => brightness(picture, plot, column, row))
+        .any(value => value > 200)
+    }
+  }
 }
