@@ -2,10 +2,11 @@
 // input field, and carries it across each gap by the Huygens-Fresnel integral.
 import math { pi }
 import ./bench { Bench }
+import ./length { Meters }
 
 pub data Complex { re: F64, im: F64 }
 
-Complex is vector
+pub Complex is vector
 
 fn Complex.times(self, other: Complex) -> Complex {
   Complex { re: @re * other.re - @im * other.im, im: @re * other.im + @im * other.re }
@@ -52,21 +53,32 @@ fn through_lens(profile: [Complex], wavelength: F64, focal_length: F64) -> List<
   })
 }
 
-fn output_profile(bench: Bench, order: Int) -> List<Complex> {
-  var profile = input_profile(order, F64(bench.waist))
+// The grid is only fine enough for gaps of about 100 mm or more, so `at` can't be just past a lens.
+fn profile_at(bench: Bench, order: Int, at: Meters) -> List<Complex> {
+  var profile = input_profile(order, F64(bench.waist)), left = at
   for element in bench.layout.elements {
-    profile = match element.part {
-      :gap(gap) => across_gap(profile, F64(bench.wavelength), F64(gap))
-      :lens(focal_length) => through_lens(profile, F64(bench.wavelength), F64(focal_length))
+    if left < 0 { break }
+    match element.part {
+      :gap(gap) => {
+        if left > 0 {
+          profile = across_gap(profile, F64(bench.wavelength), F64(min(gap, left)))
+        }
+
+        left -= gap
+      }
+      :lens(focal_length) =>
+        profile = through_lens(profile, F64(bench.wavelength), F64(focal_length))
     }
   }
 
   profile
 }
 
-// The field at the end of the bench, by y and then x. Its power is per square meter.
-pub fn output_field(bench: Bench) -> List<List<Complex>> {
-  profiles = List.filled_by(4, order => output_profile(bench, order))
+pub fn output_field(bench: Bench) -> List<List<Complex>> { field_at(bench, bench.layout.length) }
+
+// The field at this distance along the bench, by y and then x. Its power is per square meter.
+pub fn field_at(bench: Bench, at: Meters) -> List<List<Complex>> {
+  profiles = List.filled_by(4, order => profile_at(bench, order, at))
   var field = List.filled(samples, List.filled(samples, Complex { re: 0, im: 0 }))
   for mode in bench.mix.modes {
     for y, edit row in field {
@@ -76,6 +88,24 @@ pub fn output_field(bench: Bench) -> List<List<Complex>> {
   }
 
   field
+}
+
+// The field's power at each x, added up over y, and at each y, added up over x.
+pub fn projections(field: [List<Complex>]) -> (List<F64>, List<F64>) {
+  by_x = List.filled_by(samples, column => field.sum(row => row[column].power()))
+  (by_x, field.map(row => row.sum(value => value.power())))
+}
+
+// Twice the standard deviation of the positions, weighted by the power at each.
+pub fn half_width(powers: [F64]) -> F64 {
+  var mean = 0.0, mean_square = 0.0
+  total = powers.sum()
+  for index, power in powers {
+    mean += position(index) * power / total
+    mean_square += position(index).powi(2) * power / total
+  }
+
+  2 * (mean_square - mean * mean).sqrt()
 }
 
 // The field with a spherical wavefront of this radius taken out.

@@ -1,5 +1,7 @@
 // These tests run the real main on a simulated machine.
 import server/scenarios { CommandResult, read_file, read_file_bytes, run_command, write_file }
+import ./diffraction { Complex, position, samples, spacing }
+import ./length { Meters }
 import ./reading { Image }
 
 const focus = """
@@ -103,4 +105,156 @@ test "a picture that can't be saved exits with 2, and no table is printed" with 
       and outcome.stdout == ""
       and outcome.stderr.contains("plane-1.ppm")
   })
+}
+
+// The planes are out of order. One is where a lens stands, and one is at each end of the bench.
+const relay = """
+  wavelength 780 nm
+  gap 150 mm
+  lens 150 mm
+  gap 300 mm
+  lens 200 mm
+  gap 170 mm
+  plane 330 mm
+  plane 0 mm
+  plane 620 mm
+  plane 150 mm
+  """
+
+const relay_planes: List<Meters> = [0.33, 0, 0.62, 0.15]
+
+// What the command shows of one plane, beside what diffraction gives there.
+type Snapshot {
+  number: Int,
+  at: Meters,
+  row: List<Text>,
+  section: Image,
+  side: Image,
+  field: List<List<Complex>>,
+}
+
+fn saved_image(name: Str) -> Image {
+  Image.of(read_file_bytes(name) else panic("it's missing")) else panic("it's not a whole PPM")
+}
+
+// Runs the command on a lopsided mix.
+fn relay_snapshots() -> List<Snapshot> {
+  text = "{diffraction.mix_text}\n{relay}"
+  var snapshots = List<Snapshot>()
+  with_bench(text, () => {
+    printed = run_command("bench out").stdout
+    for index, at in relay_planes {
+      name = "plane {index + 1} "
+      line = printed.lines().first_where(line => line.starts_with(name)) else panic("it has no row")
+      snapshots.push(Snapshot {
+        number: index + 1,
+        at,
+        row: line.trim_prefix(name).words().map(word => Text(word)),
+        section: saved_image("out/plane-{index + 1}.ppm"),
+        side: saved_image("out/side.ppm"),
+        field: diffraction.field_at(bench.parse(text), at),
+      })
+    }
+  })
+
+  snapshots
+}
+
+// Each point of the model's grid that's tried, in millimeters, with the field there per millimeter.
+fn Snapshot.points(self) -> List<(F64, F64, Complex)> {
+  var points = List<(F64, F64, Complex)>()
+  for row in 0..samples by 5 {
+    for column in 0..samples by 5 {
+      points.push((position(column) * 1000, position(row) * 1000, @field[row][column] / 1000))
+    }
+  }
+
+  points
+}
+
+fn Snapshot.peak(self) -> F64 {
+  peak = @field.join([]).max_by(value => value.power()) else panic("there are samples")
+  peak.power() / 1e6
+}
+
+test "each saved cross-section reads as the intensity that diffraction gives there" with scenarios {
+  for snapshot in relay_snapshots() {
+    image = snapshot.section
+    [z, w, _, _, _, gouy, ..] = snapshot.row else panic("the row is short")
+    expect z == length.in_millimeters(snapshot.at)
+    expect image.title() == "plane {snapshot.number}, z = {z} mm, w = {w} mm, Gouy phase {gouy} deg"
+
+    [plot, bar_frame, _, _] = image.frames() else panic("there are two plots, each with a bar")
+    (across, up, bar) = (image.bottom_axis(plot), image.left_axis(plot), image.bar(bar_frame))
+    peak = snapshot.peak()
+    expect bar.top().is_near(peak, peak / 200)
+
+    // A point may be half a pixel from the middle of its pixel. What's off the plot has to be dark.
+    for (x, y, field) in snapshot.points() {
+      (column, row) = (across.pixel(x), up.pixel(y))
+      is_shown = plot.left <= column < plot.right() and plot.top <= row < plot.bottom()
+      seen = if is_shown { bar.value(image.get(column, row)) } else { 0 }
+      expect seen.is_near(field.power(), peak / 40)
+    }
+  }
+}
+
+test "each saved cross-section reads as the phase that diffraction gives there" with scenarios {
+  for snapshot in relay_snapshots() {
+    image = snapshot.section
+    [_, _, plot, bar_frame] = image.frames() else panic("there are two plots, each with a bar")
+    (across, up, bar) = (image.bottom_axis(plot), image.left_axis(plot), image.bar(bar_frame))
+    expect bar.ticks.map(tick => tick.value) == [180, 90, 0, -90, -180]
+
+    // The plot leaves out the curvature that the table states.
+    radius = match snapshot.row[4] {
+      "flat" => F64.infinity()
+      else => snapshot.row[4].to_float() else panic("R is a number")
+    }
+
+    peak = snapshot.peak()
+    for (x, y, field) in snapshot.points() {
+      if field.power() < peak / 10 { continue }
+      flat = diffraction.flattened(field, x, y, 780e-6, radius)
+      (degrees, level) = bar.dimmed_value(image.get(across.pixel(x), up.pixel(y)))
+      error = (degrees - flat.im.atan2(flat.re).to_degrees() + 180).floor_mod(360) - 180
+      expect error.abs() < 3
+      expect level.is_near(field.power() / peak, 0.025)
+    }
+  }
+}
+
+test "the saved side view reads as diffraction's light, added up along x and along y"
+    with scenarios {
+  for snapshot in relay_snapshots() {
+    image = snapshot.side
+    [from_side, bar_frame, from_above] = image.frames() else panic("there are two plots and a bar")
+    bar = image.bar(bar_frame)
+
+    // This is beside the plane's mark, which hides the dimmer colors.
+    mark = image.bottom_axis(from_above).pixel(F64(snapshot.at) * 1000)
+    column = if snapshot.at == 0 { mark + 2 } else { mark - 2 }
+
+    (by_x, by_y) = diffraction.projections(snapshot.field)
+    for (plot, powers) in [(from_side, by_y), (from_above, by_x)] {
+      up = image.left_axis(plot)
+      for row in plot.top..plot.bottom() {
+        place = (up.value(row) / 1000 - position(0)) / spacing
+        below = place.floor().to_int(0, samples - 2) else continue
+        power = powers[below] + (powers[below + 1] - powers[below]) * (place - F64(below))
+        (low, high) = bar.bounds(image.get(column, row))
+        expect 0.95 * low <= power * spacing / 1000 <= 1.05 * high
+      }
+    }
+  }
+}
+
+test "the table's widths are those of diffraction's light" with scenarios {
+  for snapshot in relay_snapshots() {
+    (by_x, by_y) = diffraction.projections(snapshot.field)
+    for (cell, powers) in [(snapshot.row[2], by_x), (snapshot.row[3], by_y)] {
+      expect cell.to_float() is some(width)
+        and width.is_near(diffraction.half_width(powers) * 1000, 1e-4)
+    }
+  }
 }

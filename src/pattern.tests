@@ -21,26 +21,12 @@ test "the field's size and phase are what the Huygens-Fresnel integral gives" {
   }
 }
 
-// Twice the standard deviation of the positions, weighted by the power at each.
-fn sampled_half_width(powers: [F64]) -> F64 {
-  var mean = 0.0, mean_square = 0.0
-  total = powers.sum()
-  for index, power in powers {
-    mean += position(index) * power / total
-    mean_square += position(index).powi(2) * power / total
-  }
-
-  2 * (mean_square - mean * mean).sqrt()
-}
-
 test "the widths are those of the Huygens-Fresnel integral's light" {
   setup = bench.parse("{diffraction.mix_text}\n{each(diffraction.layouts)}")
   pattern = Pattern(setup.mix, Trace(setup).beam_at(setup.layout.length))
-  field = diffraction.output_field(setup)
-  by_x = List.filled_by(samples, column => field.sum(row => row[column].power()))
-  by_y = field.map(row => row.sum(value => value.power()))
-  expect pattern.half_width().is_near(sampled_half_width(by_x), 1e-10)
-  expect pattern.transposed().half_width().is_near(sampled_half_width(by_y), 1e-10)
+  (by_x, by_y) = diffraction.projections(diffraction.output_field(setup))
+  expect pattern.half_width().is_near(diffraction.half_width(by_x), 1e-10)
+  expect pattern.transposed().half_width().is_near(diffraction.half_width(by_y), 1e-10)
 }
 
 test "a pure mode is sqrt(2m + 1) times as wide as the fundamental" (m: Order, n: Order) {

@@ -1,5 +1,6 @@
 // Reads a PPM file as a person would, by its frames, ticks, labels and color bars. It knows the
 // font and the background's color, but not where anything is drawn or how it's scaled.
+import arrays
 import shading { white }
 import ./chart { background }
 import ./font
@@ -188,4 +189,24 @@ pub fn Bar.bounds(self, pixel: Pixel) -> (F64, F64) {
   below = @ticks.first_where(tick => tick.at >= row + 3) else @ticks[@ticks.size - 1]
   above = @ticks.last_where(tick => tick.at <= row - 3) else @ticks[0]
   (below.value, above.value)
+}
+
+// The light in each of a pixel's channels, from 0 to 1, by the sRGB standard.
+fn light(pixel: Pixel) -> [F64; 3] {
+  arrays.map([pixel.red, pixel.green, pixel.blue], channel => {
+    coded = F64(channel) / 255
+    if coded <= 0.04045 { coded / 12.92 } else { ((coded + 0.055) / 1.055).pow(2.4) }
+  })
+}
+
+// For a pixel that's a dimmed copy of one of the bar's colors, returns what that color stands for
+// and how much of its light is left.
+pub fn Bar.dimmed_value(self, pixel: Pixel) -> (F64, F64) {
+  seen = light(pixel)
+  row = @colors.find_min_by(color => {
+    full = light(color)
+    [0, 1, 2].sum(channel => (seen[channel] / seen.sum() - full[channel] / full.sum()).abs())
+  }) else panic("a bar has rows")
+
+  (Axis(@ticks).value(row), seen.sum() / light(@colors[row]).sum())
 }
