@@ -1,3 +1,4 @@
+import math { pi }
 import ./bench
 import ./diffraction { position, samples }
 import ./tracing { Trace }
@@ -33,4 +34,35 @@ test "a pure mode is sqrt(2m + 1) times as wide as the fundamental" (m: Order, n
   setup = bench.parse("waist 1 mm\nmode {m} {n} weight 1 phase 0 deg")
   pattern = Pattern(setup.mix, Trace(setup).input)
   expect pattern.half_width().is_near(F64(2 * m + 1).sqrt() * 1e-3, 1e-15)
+}
+
+// The model of diffraction stops at order 3. This mix needs every order up to 100, each with its
+// right shape, sign and Gouy phase, or the spot would break up.
+test "a Gaussian that's far off the axis stays one spot, and follows its ray" {
+  var text = "waist 0.1 mm\n", weight = 1.0
+  for m in 0..=100 {
+    text.add("mode {m} 0 weight {weight} phase 0 deg\n")
+    weight *= 6.5 / F64(m + 1).sqrt()  // These are the weights of a spot that's 6.5 waists off.
+  }
+
+  // The ray is level until the lens, and then aims at its focus.
+  (past_lens, height) = each((0, 1.0), (30, 0.7), (100, 0.0), (250, -1.5))
+  setup = bench.parse("{text}gap 40 mm\nlens 100 mm\ngap {past_lens} mm")
+  beam = Trace(setup).beam_at(setup.layout.length)
+  (pattern, radius) = (Pattern(setup.mix, beam), beam.radius())
+  expect pattern.half_width().is_near(radius, radius * 1e-6)
+
+  line = pattern.line(hermite.values(100, 0))
+  for step in -200..=200 {
+    x = pattern.reach() * F64(step) / 200
+    expected = (-2 * ((x - 0.65e-3 * height) / radius).powi(2)).exp() / pi
+    expect line.field(hermite.values(100, x / pattern.unit)).power().is_near(expected, 1e-6)
+  }
+}
+
+test "a mode with no weight changes nothing, not even the zoom" {
+  text = "waist 1 mm\nmode 1 0 weight 1 phase 0 deg"
+  (without, with_dark) = (bench.parse(text), bench.parse("{text}\nmode 9 50 weight 0 phase 1 rad"))
+  beam = Trace(without).input
+  expect Pattern(with_dark.mix, beam) == Pattern(without.mix, beam)
 }

@@ -1,3 +1,4 @@
+import math { pi }
 import ./bench as bench_file
 import ./layout { Element, FocalLength, Layout }
 import ./length { Length, PositiveLength }
@@ -52,5 +53,63 @@ test "on any bench the numbers stay finite, and the Gouy phase never goes back" 
     expect stop.beam.radius() > 0 and stop.beam.radius().is_finite()
     expect stop.beam.gouy >= gouy and stop.beam.gouy.is_finite()
     gouy = stop.beam.gouy
+  }
+}
+
+// Whole centimeters, so that lenses often focus on each other and on planes.
+type Centimeters = Int where 0 <= it <= 60
+type Step = gap(Centimeters) | converge(Centimeters) | diverge(Centimeters)
+type Steps = List<Step> where it.size <= 8
+
+// A complex ray. It starts at a height of 1 and a slope of i over the Rayleigh range, and its
+// height then has the beam's radius in waists as its size, and the Gouy phase as its angle.
+type Ray { height: (F64, F64), slope: (F64, F64), angle: F64 = 0 }
+
+fn Ray.travel(edit self, meters: F64) {
+  (re, im) = @height
+  @height = (re + meters * @slope.0, im + meters * @slope.1)
+
+  // A straight line turns less than half a turn about the origin.
+  @angle += (re * @height.1 - im * @height.0).atan2(re * @height.0 + im * @height.1)
+}
+
+fn Ray.bend(edit self, focal_length: F64) {
+  @slope = (@slope.0 - @height.0 / focal_length, @slope.1 - @height.1 / focal_length)
+}
+
+test "at every centimeter of any bench, the beam is the one that ray optics gives" (steps: Steps) {
+  (nanometers, waist) = each((405.0, 2e-3), (1064.0, 3e-4), (10600.0, 5e-5))
+  rayleigh_range = pi * waist * waist / (nanometers * 1e-9)
+  var text = "wavelength {nanometers} nm\nwaist {waist} m\nmode 0 0 weight 1 phase 0 deg\n"
+
+  // The ray at each centimeter, after any lenses that stand there.
+  var rays: List<Ray> = [Ray { height: (1, 0), slope: (0, 1 / rayleigh_range) }]
+  for step in steps {
+    match step {
+      :gap(centimeters) => {
+        text.add("gap {centimeters} cm\n")
+        for _ in 0..centimeters {
+          rays.push(rays[rays.size - 1])
+          rays[rays.size - 1].travel(0.01)
+        }
+      }
+      :converge(centimeters) | :diverge(centimeters) => {
+        focal_length = (centimeters + 1) * if step is :converge(_) { 1 } else { -1 }
+        text.add("lens {focal_length} cm\n")
+        rays[rays.size - 1].bend(F64(focal_length) / 100)
+      }
+    }
+  }
+
+  path = Trace(bench_file.parse(text))
+  for centimeters, ray in rays {
+    beam = path.beam_at(length.read("{centimeters}", "cm"))
+    size = ray.height.0.hypot(ray.height.1)
+    expect beam.radius().is_near(waist * size, 1e-6 * waist * size)
+    expect beam.gouy.is_near(ray.angle, 1e-6)
+
+    curvature = (ray.slope.0 * ray.height.0 + ray.slope.1 * ray.height.1) / size.powi(2)
+    shown = beam.wavefront_radius().map(radius => 1 / radius) else 0
+    expect shown.is_near(curvature, 1e-6 * ray.slope.0.hypot(ray.slope.1) / size)
   }
 }
