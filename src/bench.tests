@@ -58,3 +58,69 @@ test "a bad line is refused by its number" {
   expect parse("{relay}\n{line}\n") fails Refusal(refusal)
     and refusal == Refusal { line: 9, problem }
 }
+
+// Few values, so that planes often fall on or just past the end of the bench.
+type Millimeters = Int where -1 <= it <= 6
+type Line = blank | commented_out | unreadable | lens | gap(Millimeters) | plane(Millimeters)
+
+fn Line.text(self) -> Text {
+  match self {
+    :blank => " "
+    :commented_out => "# gap -1 mm"
+    :unreadable => "gap"
+    :lens => "lens -5 mm"
+    :gap(millimeters) => "gap {millimeters} mm # plane -1 mm"
+    :plane(millimeters) => "\tplane  {1000 * millimeters} um"
+  }
+}
+
+// The rule in NOTES.md for which line is refused.
+fn expected_refusal(lines: [Line]) -> Refusal? {
+  if lines.find(:unreadable) is some(index) {
+    return Refusal { line: index + 1, problem: :malformed(:gap) }
+  }
+
+  if lines.find(:gap(-1)) is some(index) {
+    return Refusal { line: index + 1, problem: :negative_gap }
+  }
+
+  end = lines.sum(line => if line is :gap(millimeters) { Int(millimeters) } else { 0 })
+  index = try lines.find_where(line => line is :plane(at) and (at < 0 or at > end))
+  Refusal { line: index + 1, problem: :plane_outside(length.read("{end}", "mm")) }
+}
+
+test "a file is refused at its first bad line, and is otherwise read in full" (lines: List<Line>) {
+  // Mending each refused line in turn reaches the problems behind it, and then a sound bench.
+  var left = lines
+  loop {
+    text =
+      (left.map(line => line.text()) + ["waist 1 mm", "mode 0 0 weight 1 phase 0 deg"]).join("\n")
+    if expected_refusal(left) is some(expected) {
+      expect parse(text) fails Refusal(refusal) and refusal == expected
+      left[expected.line - 1] = :blank
+      continue
+    }
+
+    layout = parse(text).layout
+    expect layout.elements.size == left.count(line => line is :lens | :gap(_))
+    expect layout.planes.size == left.count(line => line is :plane(_))
+    for plane in layout.planes {
+      expect left[plane.line - 1] is :plane(at) and length.in_millimeters(plane.at) == "{at}"
+    }
+
+    break
+  }
+}
+
+test "a wavelength that's given twice is refused" {
+  expect parse("wavelength 1 um\n{relay}\nwavelength 1 um") fails Refusal {
+    line: 10,
+    problem: :repeated(:wavelength),
+  }
+}
+
+test "an input phase is wrapped into one turn" {
+  phase = each("450 deg", "-630 deg", "3600000000000090 deg", "7.853981633974483 rad")
+  mode = parse("{relay}\nmode 1 0 weight 1 phase {phase}").mix.modes[1]
+  expect mode.phase.is_near(tau / 4, 1e-14)
+}

@@ -44,11 +44,53 @@ test "a bad bench is refused by line number, and nothing is drawn" with scenario
     ("gap -5 mm", "a gap can't be negative"),
     ("plane 501 mm", "the plane is outside the bench, which runs from 0 to 500 mm"),
     ("lens 50", "expected a line such as `lens 100 mm`"),
+    ("mirror 5 mm", "a line begins with one of: wavelength, waist, mode, gap, lens, plane"),
+    ("gap five mm", "the length isn't a number"),
+    ("gap 5 in", "a length's unit is nm, um, mm, cm or m"),
+    ("gap 2e6 m", "a length can't be more than 1,000 km"),
+    ("gap 1e6 m", "the bench can't be longer than 1,000 km"),
+    ("wavelength 0 nm", "the wavelength has to be more than 0"),
+    ("waist 1 mm", "this waist was already given"),
+    ("mode 101 0 weight 1 phase 0 deg", "a mode's orders are whole numbers from 0 to 100"),
+    ("mode 2 0 weight -1 phase 0 deg", "a weight is a number that's 0 or more"),
+    ("mode 2 0 weight 1 phase 1 turn", "a phase is a number, and then deg or rad"),
+    ("lens 0 mm", "a focal length can't be 0"),
   )
   with_bench("{focus}\n{line}", () => {
     expect run_command("bench out")
       == CommandResult { exit_code: 1, stderr: "beam-modes: line 8: {message}\n" }
     expect read_file_bytes("out/side.ppm") is none and read_file_bytes("out/plane-1.ppm") is none
+  })
+}
+
+test "a bench that can't be traced, or lacks a line, is refused too" with scenarios {
+  (text, message) = each(
+    (Text("{focus}\nlens 1 nm\ngap 1000 m"), "line 9: the beam's radius grows past 1,000 km here"),
+    (Text("gap 1 m"), "there's no waist; add a line such as `waist 0.5 mm`"),
+    (
+      Text("waist 1 mm"),
+      "no mode has any weight; add a line such as `mode 0 0 weight 1 phase 0 deg`",
+    ),
+  )
+  with_bench(text, () => {
+    expect run_command("bench out")
+      == CommandResult { exit_code: 1, stderr: "beam-modes: {message}\n" }
+    expect read_file_bytes("out/side.ppm") is none
+  })
+}
+
+test "a wrong command line exits with 2" with scenarios {
+  with_bench(focus, () => {
+    expect run_command(each("bench", "bench out more")).exit_code == 2
+  })
+}
+
+test "a rerun replaces its own pictures, and leaves other files alone" with scenarios {
+  with_bench(focus, () => {
+    for name in ["side", "plane-1", "plane-2"] { write_file("out/{name}.ppm", "earlier") }
+    expect run_command("bench out").exit_code == 0
+    expect is_whole_ppm("out/side.ppm") and is_whole_ppm("out/plane-1.ppm")
+    expect read_file("out/plane-2.ppm") == "earlier"
   })
 }
 
