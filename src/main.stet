@@ -37,7 +37,9 @@ claim never uses files except [io.read, io.is_same_file, io.make_folders, io.sav
 fn save(picture: Picture, name: Str, options: Options) {
   file: Path = "{options.folder.path()}/{name}"
   if io.is_same_file(file, options.bench.path()) { fail WouldOverwriteBench {} }
-  io.save(file, picture.ppm(), durable: false)
+
+  // Without the sync that this makes, a power cut could leave a picture empty or cut short.
+  io.save(file, picture.ppm())
 }
 
 fn run(options: Options) {

@@ -300,3 +300,14 @@ test "the table's widths are those of diffraction's light" with scenarios {
     }
   }
 }
+
+test "a power cut after a run leaves no picture empty or cut short" with scenarios {
+  with_bench(focus, () => {
+    expect run_command("bench out").exit_code == 0
+    seed = each(0..8)  // This chooses which of the writes that weren't synced are lost.
+    scenarios.main_host().edit_disk(disk => disk.restart(seed))
+    for name in ["out/side.ppm", "out/plane-1.ppm"] {
+      expect read_file_bytes(name) is none or is_whole_ppm(name)
+    }
+  })
+}
