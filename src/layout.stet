@@ -41,7 +41,18 @@ pub fn Layout.new(elements: [Element], planes: [Plane]) -> Layout {
       and every plane in planes { 0 <= plane.at <= total_length(elements) })
   claim if succeeds { result.elements == elements and result.planes == planes }
 
-  // A refusal names a line that really has that problem.
+  // A refusal names the first line that has that problem, and a negative gap comes before the rest.
+  claim if elements.first_where(has_negative_gap) is some(first) {
+    fails Refusal { line, problem: :negative_gap } and line == first.line
+  }
+
+  claim if fails Refusal { line, problem: :plane_outside(end) } {
+    end == total_length(elements)
+      and planes.first_where(plane => not (0 <= plane.at <= end)) is some(first)
+      and line == first.line
+  }
+
+  // It names a line that really has that problem.
   claim if fails Refusal { line, problem: :negative_gap } {
     any element in elements { element.line == line and has_negative_gap(element) }
   }
