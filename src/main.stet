@@ -2,7 +2,7 @@
 import cli
 import io
 import system
-import ./bench
+import ./bench { Bench }
 import ./pattern { Pattern }
 import ./picture { Picture }
 import ./refusal
@@ -22,10 +22,10 @@ Options is cli.Cli { bench as "BENCH", folder as "FOLDER" }
 
 type WouldOverwriteBench {}
 
-// Nothing is drawn or written until the bench has been accepted.
-claim before picture.Picture.new(_, _, _) { bench.parse returned _ }
-claim before io.make_folders(_, _) { bench.parse returned _ }
-claim before io.save(_, _, _) { bench.parse returned _ }
+// Nothing is drawn or written until the bench has been accepted. Tracing can refuse it too.
+claim before picture.Picture.new(_, _, _) { bench.parse returned _ and Trace.new returned _ }
+claim before io.make_folders(_, _) { bench.parse returned _ and Trace.new returned _ }
+claim before io.save(_, _, _) { bench.parse returned _ and Trace.new returned _ }
 
 // Every file that's saved is one picture's whole PPM.
 claim before io.save(_, contents, _) {
@@ -33,8 +33,32 @@ claim before io.save(_, contents, _) {
 }
 
 claim never uses files except [io.read, io.is_same_file, io.make_folders, io.save]
+claim never uses io.save except [save]
+
+// The picture that belongs under a name. A plane's shows the beam that's at that plane.
+spec fn belongs(picture: Picture, name: Str, setup: Bench, path: Trace) -> Bool {
+  (name == "side.ppm" and picture == side_view.draw(setup, path))
+    or any index, plane in setup.layout.planes {
+      beam = path.beam_at(plane.at)
+      name == "plane-{index + 1}.ppm"
+        and picture
+          == section.draw(Pattern(setup.mix, beam), report.plane_title(index + 1, plane.at, beam))
+    }
+}
+
+claim before save(picture, name, _) {
+  any Trace.new(setup) returned path {
+    (last bench.parse returned parsed and identical(parsed, setup))
+      and belongs(picture, name, setup, path)
+  }
+}
 
 fn save(picture: Picture, name: Str, options: Options) {
+  // The bench file is never written over, and the sync is never skipped.
+  claim before io.save(target, _, durable) {
+    durable and last io.is_same_file(target, options.bench.path()) returned false
+  }
+
   file: Path = "{options.folder.path()}/{name}"
   if io.is_same_file(file, options.bench.path()) { fail WouldOverwriteBench {} }
 
@@ -43,12 +67,21 @@ fn save(picture: Picture, name: Str, options: Options) {
 }
 
 fn run(options: Options) {
+  // A run that succeeds has saved every picture.
+  claim if succeeds {
+    save(name: "side.ppm") returned _ and any bench.parse(_) returned setup {
+      every index in 0..setup.layout.planes.size { save(name: "plane-{index + 1}.ppm") returned _ }
+    }
+  }
+
   setup = bench.parse(io.read(options.bench.path()).utf8_lossy())
   path = Trace(setup)
 
   io.make_folders(options.folder.path())
   save(side_view.draw(setup, path), "side.ppm", options)
   for index, plane in setup.layout.planes {
+    invariant every done in 0..index { save(name: "plane-{done + 1}.ppm") returned _ }
+
     beam = path.beam_at(plane.at)
     title = report.plane_title(index + 1, plane.at, beam)
     save(section.draw(Pattern(setup.mix, beam), title), "plane-{index + 1}.ppm", options)

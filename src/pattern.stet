@@ -4,7 +4,7 @@
 // that all modes share, from kz and from the wavefront's curvature, is left out.
 import ./beam { Beam }
 import ./hermite
-import ./mix { Mix, Order }
+import ./mix { Mix, Mode, Order }
 
 // A complex amplitude.
 pub data Amplitude { re: F64, im: F64 }
@@ -31,7 +31,20 @@ pub type Pattern {
   pub readonly unit: F64,
 }
 
+// A mode's part of the field, which is turned by its input phase and its own Gouy phase.
+spec fn term_of(mode: Mode, beam: Beam) -> Term {
+  phase = mode.phase + F64(mode.m + mode.n + 1) * beam.gouy
+  amplitude = Amplitude { re: phase.cos() * mode.weight, im: phase.sin() * mode.weight }
+  Term { m: mode.m, n: mode.n, amplitude }
+}
+
 pub fn Pattern.new(mix: Mix, beam: Beam) -> Pattern {
+  // Every mode that has any light is in the sum once, and nothing else is.
+  claim identical(
+    result.terms,
+    mix.modes.filter(mode => mode.weight != 0).map(mode => term_of(mode, beam)),
+  )
+
   var terms = List<Term>(), highest_order: Order = 0
   for mode in mix.modes {
     if mode.weight == 0 { continue }
