@@ -39,6 +39,27 @@ test "the table has a row for the input, each element and each plane" with scena
   })
 }
 
+test "Gouy phases are shown unwrapped, and a mode's is (m + n + 1) times the beam's"
+    with scenarios {
+  // Each of these goes from one focal plane to the other, which is a quarter turn.
+  quarters = "gap 1 m\nlens 1 m\ngap 1 m\n".repeat(5)
+  text = """
+    wavelength 3141.592654 nm  # This makes the Rayleigh range 1 m.
+    waist 1 mm
+    mode 0 2 weight 1 phase 30 deg
+    mode 4 3 weight 1 phase 0 deg
+    {quarters}
+    plane 10 m
+    """
+  with_bench(text, () => {
+    printed = run_command("bench out").stdout
+    row = printed.lines().last() else panic("there's a table")
+    expect row.starts_with("plane 1") and row.ends_with("  450.00  1350.00  3600.00")
+    expect saved_image("out/plane-1.ppm").title()
+      == "plane 1, z = 10000 mm, w = 1 mm, Gouy phase 450.00 deg"
+  })
+}
+
 test "a bad bench is refused by line number, and nothing is drawn" with scenarios {
   (line, message) = each(
     ("gap -5 mm", "a gap can't be negative"),

@@ -16,6 +16,14 @@ test "a mark is a line at its place, even at an end" {
   }
 }
 
+test "a lens's line is solid, and a plane's is dashed" {
+  (kind, inked_rows) = each((Kind.lens, 16), (Kind.plane, 8))
+  var picture = Picture(200, 80, Pixel.of(black))
+  draw(edit picture, plot, Span { low: 0, high: 10 }, kind, [Mark { at: 5, label: "1" }])
+  column = List.filled_by(16, row => picture.get(100, plot.top + row))
+  expect column.count(pixel => pixel == kind.ink) == inked_rows
+}
+
 test "a mark doesn't dim the light behind it" {
   expect marked(Pixel.of(white), [Mark { at: 5, label: "1" }]).get(100, 70) == Pixel.of(white)
 }

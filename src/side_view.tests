@@ -44,6 +44,22 @@ test "the plot is tall enough for a beam that's widest in the middle of the benc
   for column in 10..columns by 20 { expect brightness(picture, from_side, column, 0) < 15 }
 }
 
+test "no column of either plot loses light off its edges" {
+  orders = each("0 0", "2 40")
+  bench = bench_file.parse("""
+    waist 1 mm
+    mode {orders} weight 1 phase 0 deg
+    lens -100 mm
+    gap 300 mm
+    lens 150 mm
+    gap 400 mm
+    """)
+  pixel_height = 2000 * half_height(bench, Trace(bench)) / F64(rows)
+  for column in expose(bench, Trace(bench)).intensities.chunks(rows) {
+    expect column.sum(intensity => intensity * pixel_height).is_near(1, 1e-4)
+  }
+}
+
 test "a bench with no length shows the input beam" {
   expect brightness(picture_of(""), from_side, 500, rows / 2) == 3 * 255
 }
@@ -113,16 +129,19 @@ test "the plots say what they show, and the marks say what they are" {
 test "the beam shows in every column, for any mode and however tight its focus" {
   orders = each("0 0", "100 1")
   focal_length = each("1e-3", "1e-12")
-  bench = bench_file.parse(
-    "waist 1 m\nmode {orders} weight 1 phase 0 deg\nlens {focal_length} m\ngap {focal_length} m\ngap {focal_length} m"
-  )
+  bench = bench_file.parse("""
+    waist 1 m
+    mode {orders} weight 1 phase 0 deg
+    lens {focal_length} m
+    gap {focal_length} m
+    gap {focal_length} m
+    """)
   picture = draw(bench, Trace(bench))
   for plot in [from_side, from_above] {
     // The first column has the lens's mark.
     for column in 1..columns {
-      expect List
-        .filled_by(rows, row => brightness(picture, plot, column, row))
-        .any(value => value > 200)
+      shades = List.filled_by(rows, row => brightness(picture, plot, column, row))
+      expect shades.any(shade => shade > 200)
     }
   }
 }
