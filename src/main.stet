@@ -20,6 +20,8 @@ data Options {
 
 Options is cli.Cli { bench as "BENCH", folder as "FOLDER" }
 
+fn Options.file(self, name: Str) -> Path { "{@folder.path()}/{name}" }
+
 type WouldOverwriteBench {}
 
 // Nothing is drawn or written until the bench has been accepted. Tracing can refuse it too.
@@ -54,12 +56,18 @@ claim before save(picture, name, _) {
 }
 
 fn save(picture: Picture, name: Str, options: Options) {
+  // It saves this picture, under this name.
+  claim if succeeds { io.save returned _ }
+  claim before io.save(target, contents, _) {
+    target == options.file(name) and contents == picture.ppm()
+  }
+
   // The bench file is never written over, and the sync is never skipped.
   claim before io.save(target, _, durable) {
     durable and last io.is_same_file(target, options.bench.path()) returned false
   }
 
-  file: Path = "{options.folder.path()}/{name}"
+  file = options.file(name)
   if io.is_same_file(file, options.bench.path()) { fail WouldOverwriteBench {} }
 
   // Without the sync that this makes, a power cut could leave a picture empty or cut short.
