@@ -7,16 +7,16 @@
 
 ## Rules that must always hold
 1. Each mode's accumulated Gouy phase is (m + n + 1) times the beam's, and the beam's never jumps or starts again at a lens.
-2. The widths and patterns that I'm shown are the ones that diffraction would give on my bench.
+2. The widths and patterns that I'm shown are the ones that diffraction would give on my bench, when I read a picture by its own axes and color bars.
 3. A plane outside the bench, or a negative gap, is refused by its line number before anything is drawn. A plane on the bench, even at its very end, is not.
-4. Every PPM file is exactly its header plus three bytes per pixel of its stated width and height.
+4. Every PPM file is exactly its header plus three bytes per pixel of its stated width and height, even after a power cut.
 5. No pixel is brighter than the top of that picture's own scale.
 6. The beam never vanishes from the side view, however tightly it's focused.
 
 ## Other rules
 - Weights are relative: the mix is scaled to one watt. A weight can't be negative, and at least one has to be more than 0.
 - A mode, the waist or the wavelength that's given twice is refused.
-- Only one problem is reported: the first unreadable line, or else the first negative gap, or else the first plane that's outside.
+- Only one problem is reported: the first unreadable line, or else the first negative gap, or else the gap that makes the bench too long, or else the first plane that's outside.
 - Lengths are exact to the picometer, and anything finer is rounded away from zero.
 - To keep the numbers in range, a length, a whole bench or a beam radius of more than 1,000 km is refused by line number.
 - A gap may be 0, and a bench may have no elements or no planes.

@@ -39,15 +39,20 @@ It lists each mode's share of the power and its input phase. Then it has a row f
 
 ## How it's checked
 
-**Proved**
-- On a bench of up to 1,000 km, a negative gap or a plane outside the bench is refused with the line number of such a gap or plane, and the check refuses no other gap or plane. Nothing is drawn or saved until the bench file has been accepted. Reading the file's text into lengths and line numbers is only tested.
-- Every file that's saved is exactly its PPM header plus three bytes for each pixel of the width and height that it states.
-- The top of a scale is the greatest intensity that's put on it, so none goes past it. Turning a place on the scale into a color is only tested: the colors get steadily brighter, up to white, which no pixel can exceed.
-- A mode's Gouy phase is (m + n + 1) times the beam's, and a lens doesn't change the beam's. What the beam gains in a gap, and that the table and pictures use these phases, are only tested.
+**Proved, and where each proof stops**
+- A bench with a negative gap is refused by the line of the first one. On any other bench of up to 1,000 km, the first plane that's outside is refused by its line, and the check refuses nothing else. Nothing is drawn or saved until the bench has been read and traced without a refusal. Reading the file's text into lengths and line numbers is only tested.
+- Every file that's saved is exactly its PPM header plus three bytes for each pixel of the width and height that it states. It's synced, and it's only saved after a check that it isn't the bench file.
+- A run that succeeds has saved the side view and a cross-section of every plane. Each cross-section is drawn and titled from the beam at the plane of its own number. What the drawing makes of that beam is only tested.
+- The beam starts at the bench's waist with no Gouy phase, and goes through every element once, in order, each time carrying on from the last. Its Gouy phase is the same on both sides of a lens. The beam at a plane has been through just the elements that end at or before it. The formulas for a gap and a lens, including the phase that a gap adds, are only tested.
+- A mode's Gouy phase is (m + n + 1) times the beam's, and every mode that has any weight enters a pattern once, turned by that and by its input phase. Adding the modes up into a field, and printing their phases, are only tested.
+- The top of a scale is the greatest intensity that's put on it, so none goes past it. The colors and the bar's labels are only tested. The colors get steadily brighter, up to white, and a label is rounded to four digits.
 
 **Only tested**
-- The field, the widths and the side view's intensities match a direct Huygens–Fresnel integral that knows nothing of Gouy phases, for a mix of six modes on four benches.
-- A focus that's thinner than a pixel keeps all of its light in the side view.
-- The table, the labels, and the largest inputs. All 10,201 modes at once take about 16 seconds on four cores, and a usual bench about a tenth of a second.
+- The saved pictures are read back as a person would read them, by their own ticks, labels and color bars. At four planes of a mix of six modes, their intensities and phases match a direct Huygens–Fresnel integral that knows nothing of Gouy phases, to within 2.5% of the peak and 3°. On the side view's logarithmic scale, a pixel's true value has to lie between the labels around its color, to within 5%. A plain Gaussian is read back too, at waists from far under a micrometer to many meters.
+- The field, the widths and the side view's intensities match that integral more closely, on four other benches. It stops at order 3, so orders up to 100 are tested by a spot that's far off the axis, which has to keep its shape and follow its ray.
+- The beam's radius, curvature and Gouy phase match ray optics on generated benches of up to eight elements. Rounding can show in the table on an absurd bench, such as one that focuses a beam that's kilometers wide.
+- The side view keeps all of the light, and shows the beam in every column, even at a focus that's far thinner than a pixel.
+- The line that's refused in a generated file, the messages, the table, a power cut after a run, and the largest inputs. All 10,201 modes at once take about 16 seconds on four cores, and a usual bench about a tenth of a second.
 
-Indexes and number ranges that aren't proved are checked at run time.
+**Checked at run time**
+- Indexes and number ranges that aren't proved, such as that a label fits in its picture and that an intensity is finite.
