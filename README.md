@@ -48,7 +48,7 @@ It lists each mode's share of the power and its input phase. Then it has a row f
 - The top of a scale is the greatest intensity that's put on it, so none goes past it. The colors and the bar's labels are only tested. The colors get steadily brighter, up to white, and a label is rounded to four digits.
 
 **Only tested**
-- The saved pictures are read back as a person would read them, by their own ticks, labels and color bars. At four planes of a mix of six modes, their intensities and phases match a direct Huygens–Fresnel integral that knows nothing of Gouy phases, to within 2.5% of the peak and 3°. On the side view's logarithmic scale, a pixel's true value has to lie between the labels around its color, to within 5%. A plain Gaussian is read back too, at waists from far under a micrometer to many meters.
+- The saved pictures are read back as a person would read them, by their own ticks, labels and color bars. At four planes of a mix of six modes, their intensities and phases match a direct Huygens–Fresnel integral that knows nothing of Gouy phases, to within 2.5% of the peak and 3°. On the side view's logarithmic scale, a pixel's true value has to lie between the labels around its color, give or take 5% and three rows of the bar. A plain Gaussian is read back too, at waists from far under a micrometer to many meters.
 - The field, the widths and the side view's intensities match that integral more closely, on four other benches. It stops at order 3, so orders up to 100 are tested by a spot that's far off the axis, which has to keep its shape and follow its ray.
 - The beam's radius, curvature and Gouy phase match ray optics on generated benches of up to eight elements. Rounding can show in the table on an absurd bench, such as one that focuses a beam that's kilometers wide.
 - The side view keeps all of the light, and shows the beam in every column, even at a focus that's far thinner than a pixel.

@@ -1,6 +1,5 @@
 // Reads a PPM file as a person would, by its frames, ticks, labels and color bars. It knows the
 // font and the background's color, but not where anything is drawn or how it's scaled.
-import arrays
 import shading { white }
 import ./chart { background }
 import ./font
@@ -192,8 +191,8 @@ pub fn Bar.bounds(self, pixel: Pixel) -> (F64, F64) {
 }
 
 // The light in each of a pixel's channels, from 0 to 1, by the sRGB standard.
-fn light(pixel: Pixel) -> [F64; 3] {
-  arrays.map([pixel.red, pixel.green, pixel.blue], channel => {
+fn light(pixel: Pixel) -> List<F64> {
+  [pixel.red, pixel.green, pixel.blue].map(channel => {
     coded = F64(channel) / 255
     if coded <= 0.04045 { coded / 12.92 } else { ((coded + 0.055) / 1.055).pow(2.4) }
   })
