@@ -145,3 +145,15 @@ test "the beam shows in every column, for any mode and however tight its focus" 
     }
   }
 }
+
+test "a long row of lenses doesn't paint over the beam" {
+  // The weak lenses are closer together than the columns, as the slices of a graded rod would be.
+  picture = picture_of("lens 100 mm\n" + "gap 1 mm\nlens 1000 m\n".repeat(1200))
+
+  // At the far end the beam's radius is 9 mm, and the plot reaches 19 mm from the axis.
+  for plot in [from_side, from_above] {
+    expect List.filled_by(8, back => columns - 1 - back).any(column => {
+      brightness(picture, plot, column, 0) < 15 and brightness(picture, plot, column, 90) > 60
+    })
+  }
+}
