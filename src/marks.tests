@@ -33,3 +33,42 @@ test "labels don't overlap" {
   expect marked(Pixel.of(black), [Mark { at: 5.5, label: "22" }, first])
     == marked(Pixel.of(black), [first, Mark { at: 5.5, label: "" }])
 }
+
+// Evenly spaced marks. Places are in thousandths of the plot, which is a tenth of a column.
+type Place = Int where 0 <= it <= 1000
+type Spacing = Int where 1 <= it <= 200
+type Row { from: Place, to: Place, spacing: Spacing }
+
+test "however crowded the marks are, each one shows, and the plot shows between them" (
+  lenses: List<Row>,
+  planes: List<Row>,
+) {
+  (unlit, along) = (Pixel.of(black), Span { low: 0, high: 1000 })
+  var picture = Picture(200, 80, unlit), marks = List<Mark>()
+  for (kind, rows) in [(Kind.lens, lenses), (Kind.plane, planes)] {
+    var of_kind = List<Mark>()
+    for row in rows {
+      var at: Int = row.from
+      while at <= row.to {
+        of_kind.push(Mark { at: F64(at), label: "" })
+        at += row.spacing
+      }
+    }
+
+    draw(edit picture, plot, along, kind, of_kind)
+    marks.append(of_kind)
+  }
+
+  for mark in marks {
+    x = plot.left + along.pixel(mark.at, plot.width)
+    expect List.filled_by(8, rise => picture.get(x, plot.top - 1 - rise)).any(ink => ink != unlit)
+  }
+
+  is_clear = List.filled_by(plot.width, column => {
+    List
+      .filled_by(plot.height, row => picture.get(plot.left + column, plot.top + row))
+      .all(pixel => pixel == unlit)
+  })
+
+  for first in 0..=plot.width - 8 { expect is_clear[first..first + 8].count(clear => clear) >= 6 }
+}
