@@ -11,7 +11,7 @@
 3. A plane outside the bench, or a negative gap, is refused by its line number before anything is drawn. A plane on the bench, even at its very end, is not.
 4. Every PPM file is exactly its header plus three bytes per pixel of its stated width and height, even after a power cut.
 5. No pixel is brighter than the top of that picture's own scale.
-6. The beam never vanishes from the side view, however tightly it's focused.
+6. The beam never vanishes from the side view, however tightly it's focused, and however many lenses or planes are marked.
 
 ## Other rules
 - Weights are relative: the mix is scaled to one watt. A weight can't be negative, and at least one has to be more than 0.
@@ -24,5 +24,5 @@
 - The field varies as exp(i(ωt − kz)), so a Gouy phase adds to a mode's input phase. The phase plot leaves out kz and the wavefront's curvature.
 - Gouy phases in the table aren't wrapped at 360°. Input phases are.
 - In a cross-section, x runs to the right and y runs up. The phase plot is dimmed by the intensity, on the same scale as the plot beside it.
-- In the side view, a lens's or a plane's label is left out if it would overlap the one before.
+- In the side view, a lens's or a plane's label is left out if it would overlap the one before. One that's less than 8 pixels past the last line of its kind is only a tick above the plot, with no label.
 - The folder is made if it's missing. Pictures of the same names are replaced, unless one is the bench file. Other files are left alone, including the pictures of planes that an earlier run had.

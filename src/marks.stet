@@ -11,23 +11,39 @@ pub table Kind | ink: Pixel               | is_dashed: Bool | label_rise: Int {
 
 pub data Mark { at: F64, label: Text }
 
+// The fewest columns from one line down the plot to the next of its kind.
+const line_spacing = 8
+
+const tick_length = 8
+
 // Draws a line down the plot for each mark. A label that would run into the last one is left out.
+// A mark that crowds the last line is only a tick above the plot, so that the beam still shows.
 pub fn draw(edit picture: Picture, plot: Area, along: Span, kind: Kind, marks: [Mark]) {
-  var free_from = 0
+  var lines_from = 0, labels_from = 0
   for mark in marks.sorted_by(mark => mark.at) {
     x = plot.left + along.pixel(mark.at, plot.width)
-    for y in plot.top - kind.label_rise + 20..plot.bottom() {
-      if kind.is_dashed and y % 8 < 4 { continue }
-
-      // A plane is often put at a focus, which its line mustn't hide.
-      picture.set(x, y, lighter(picture.get(x, y), kind.ink))
+    if x < lines_from {
+      draw_line(edit picture, kind, x, plot.top - tick_length, plot.top)
+      continue
     }
+
+    draw_line(edit picture, kind, x, plot.top - kind.label_rise + 20, plot.bottom())
+    lines_from = x + line_spacing
 
     left = x - font.width(mark.label) / 2
-    if left >= free_from {
+    if left >= labels_from {
       font.write(edit picture, mark.label, left, plot.top - kind.label_rise, kind.ink)
-      free_from = left + font.width("{mark.label} ")
+      labels_from = left + font.width("{mark.label} ")
     }
+  }
+}
+
+fn draw_line(edit picture: Picture, kind: Kind, x: Int, top: Int, bottom: Int) {
+  for y in top..bottom {
+    if kind.is_dashed and y % 8 < 4 { continue }
+
+    // A plane is often put at a focus, which its line mustn't hide.
+    picture.set(x, y, lighter(picture.get(x, y), kind.ink))
   }
 }
 

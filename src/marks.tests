@@ -30,8 +30,8 @@ test "a mark doesn't dim the light behind it" {
 
 test "labels don't overlap" {
   first = Mark { at: 5, label: "11" }
-  expect marked(Pixel.of(black), [Mark { at: 5.5, label: "22" }, first])
-    == marked(Pixel.of(black), [first, Mark { at: 5.5, label: "" }])
+  expect marked(Pixel.of(black), [Mark { at: 6, label: "22" }, first])
+    == marked(Pixel.of(black), [first, Mark { at: 6, label: "" }])
 }
 
 // Evenly spaced marks. Places are in thousandths of the plot, which is a tenth of a column.
