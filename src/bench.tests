@@ -124,3 +124,30 @@ test "an input phase is wrapped into one turn" {
   mode = parse("{relay}\nmode 1 0 weight 1 phase {phase}").mix.modes[1]
   expect mode.phase.is_near(tau / 4, 1e-14)
 }
+
+// A gap with up to 17 digits, as a script prints a float. It's digits times 10^(shift - 30) meters.
+type Digits = Int where 0 <= it < 100_000_000_000_000_000
+type Shift = Int where 0 <= it <= 13
+type FineGap { digits: Digits, shift: Shift }
+
+test "however many digits the gaps have, places on the bench are where they are on paper" (
+  gaps: List<FineGap>,
+) {
+  var text = "waist 1 mm\nmode 0 0 weight 1 phase 0 deg\n", on_paper: i128 = 0
+  for gap in gaps {
+    on_paper += i128(gap.digits) * 10.pow(gap.shift)
+    text.add("gap {gap.digits}e{gap.shift - 30} m\nplane {on_paper}e-27 mm\n")
+  }
+
+  // A plane at the end of a gap is exactly there, so it's on the bench and meets any lens there.
+  layout = parse(text).layout
+  for index, plane in layout.planes {
+    expect plane.at == layout.elements[..index + 1].sum(element => element.length())
+  }
+
+  picometer = 10.pow(18)
+  expect parse("{text}plane {on_paper + picometer}e-30 m") fails Refusal {
+    problem: :plane_outside(_),
+    ..,
+  }
+}
