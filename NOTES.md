@@ -17,7 +17,7 @@
 - Weights are relative: the mix is scaled to one watt. A weight can't be negative, and at least one has to be more than 0.
 - A mode, the waist or the wavelength that's given twice is refused.
 - Only one problem is reported: the first unreadable line, or else the first negative gap, or else the gap that makes the bench too long, or else the first plane that's outside.
-- Lengths are exact to the picometer, and anything finer is rounded away from zero.
+- Lengths are exact to the picometer, and anything finer is rounded away from zero. Gaps are added up first, to 30 decimal places of a meter, so it's the place where each one ends that's rounded.
 - To keep the numbers in range, a length, a whole bench or a beam radius of more than 1,000 km is refused by line number.
 - A gap may be 0, and a bench may have no elements or no planes.
 - A plane that's where a lens stands shows the beam just after the lens.

@@ -1,7 +1,7 @@
 // Reads a bench file.
 import math { tau }
 import ./layout { Element, FocalLength, Layout, Plane }
-import ./length { Length, PositiveLength }
+import ./length { Length, PositiveLength, Ruler }
 import ./mix { Mix, Mode, Order, Weight }
 import ./refusal { Keyword, Missing, Problem, Refusal }
 
@@ -17,6 +17,7 @@ type Draft {
   modes: Map<(Order, Order), Mode> = Map(),
   elements: List<Element> = [],
   planes: List<Plane> = [],
+  ruler: Ruler = Ruler(),
 }
 
 pub fn parse(text: Str) -> Bench {
@@ -45,7 +46,7 @@ fn Draft.add(edit self, line: Int, first_word: Str, arguments: [Str]) {
       if @modes.has((mode.m, mode.n)) { fail Problem.repeated(keyword) }
       @modes[(mode.m, mode.n)] = mode
     }
-    :gap => @elements.push(Element { line, part: :gap(read_length(keyword, arguments)) })
+    :gap => @elements.push(Element { line, part: :gap(read_gap(edit @ruler, arguments)) })
     :lens => {
       focal_length =
         FocalLength.of(read_length(keyword, arguments)) else fail Problem.zero_focal_length
@@ -64,6 +65,11 @@ fn set_once(edit setting: PositiveLength?, keyword: Keyword, arguments: [Str]) {
 fn read_length(keyword: Keyword, arguments: [Str]) -> Length {
   [number, unit] = arguments else fail Problem.malformed(keyword)
   length.read(number, unit) catch e { fail Problem.bad_length(e) }
+}
+
+fn read_gap(edit ruler: Ruler, arguments: [Str]) -> Length {
+  [number, unit] = arguments else fail Problem.malformed(:gap)
+  ruler.read_gap(number, unit) catch e { fail Problem.bad_length(e) }
 }
 
 fn read_mode(arguments: [Str]) -> Mode {

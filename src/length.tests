@@ -28,3 +28,9 @@ expect in_millimeters(0) == "0"
 test "a length reads back as it's printed" (length: Length) {
   expect read(in_millimeters(length), "mm") == length
 }
+
+test "a gap that's negative stays so, even if it's less than the last one was rounded by" {
+  var ruler = Ruler()
+  expect ruler.read_gap("0.0001", "nm") == 0.000_000_000_001
+  expect ruler.read_gap(each("-0.0001", "-1e-400"), "nm") == -0.000_000_000_001
+}
