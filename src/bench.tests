@@ -151,3 +151,10 @@ test "however many digits the gaps have, places on the bench are where they are 
     ..,
   }
 }
+
+test "a comment that ends with a bare carriage return doesn't hide the next line" {
+  expect parse("{relay}\n# pasted from another file\rgap -5 mm") fails Refusal {
+    line: 10,
+    problem: :negative_gap,
+  }
+}
