@@ -158,3 +158,29 @@ test "a comment that ends with a bare carriage return doesn't hide the next line
     problem: :negative_gap,
   }
 }
+
+// The last is what CR LF becomes when a script on Windows writes it as text.
+table Ending | text: Str {
+  unix       | "\n"
+  windows    | "\r\n"
+  old_mac    | "\r"
+  doubled    | "\r\r\n"
+}
+
+fn outcome(text: Str) -> (Bench?, Refusal?) {
+  bench = parse(text) catch Refusal(refusal) { return (none, refusal) }
+  (bench, none)
+}
+
+test "a file means the same, and has the same line numbers, however its lines end" (
+  lines: List<(Line, Ending)>,
+) {
+  var plain = "waist 1 mm\nmode 0 0 weight 1 phase 0 deg\n"
+  var mixed = copy plain
+  for (line, ending) in lines {
+    plain.add("{line.text()}\n")
+    mixed.add("{line.text()}{ending.text}")
+  }
+
+  expect outcome(mixed) == outcome(plain)
+}
