@@ -15,6 +15,7 @@
 
 ## Other rules
 - Weights are relative: the mix is scaled to one watt. A weight can't be negative, and at least one has to be more than 0.
+- A line ends with LF, CR LF or a bare CR, and one file may mix them.
 - A mode, the waist or the wavelength that's given twice is refused.
 - Only one problem is reported: the first unreadable line, or else the first negative gap, or else the gap that makes the bench too long, or else the first plane that's outside.
 - Lengths are exact to the picometer, and anything finer is rounded away from zero. Gaps are added up first, to 30 decimal places of a meter, so it's the place where each one ends that's rounded.

@@ -22,7 +22,7 @@ type Draft {
 
 pub fn parse(text: Str) -> Bench {
   var draft = Draft {}
-  for index, line_text in text.lines() {
+  for index, line_text in lines_of(text) {
     line = index + 1
     (statement, _) = line_text.cut('#')
     words = statement.words().list()
@@ -34,6 +34,11 @@ pub fn parse(text: Str) -> Bench {
   waist = draft.waist else fail Missing.waist
   mix = Mix.of(draft.modes.values()) else fail Missing.light
   Bench { wavelength: draft.wavelength else helium_neon, waist, mix, layout }
+}
+
+// A bare carriage return ends a line too, or a comment would run on over the next one.
+fn lines_of(text: Str) -> List<Str> {
+  text.lines().flat_map(line => line.trim_end_chars("\r").split('\r').list())
 }
 
 fn Draft.add(edit self, line: Int, first_word: Str, arguments: [Str]) {
