@@ -70,3 +70,9 @@ test "each plot says what it shows, and in what units" {
     expect image.text(plot.left, plot.right(), plot.bottom() + 43) == "x (mm)"
   }
 }
+
+test "the brightest pixel isn't over the top that the bar states" {
+  setup = bench.parse("waist 0.79778 mm\nmode 0 0 weight 1 phase 0 deg")  // The peak is 1.00026.
+  image = Image(draw(Pattern(setup.mix, Trace(setup).input), ""))
+  expect image.bar(image.frames()[1]).top() >= 2 / (pi * 0.79778 * 0.79778)
+}
