@@ -1,3 +1,5 @@
+import ./reading { Image }
+
 fn tick_labels(span: Span, most_steps: Int) -> Text { span.ticks(most_steps).map(number).join(" ") }
 
 expect tick_labels(Span { low: 0, high: 500 }, 5) == "0 100 200 300 400 500"
@@ -19,4 +21,26 @@ test "a color bar runs from the bottom of its scale up to the top" {
   plot = Area { left: 10, top: 20, width: 10, height: 51 }
   color_bar(edit picture, plot, reddened, level => level)
   expect [20, 45, 70].map(y => Int(picture.get(40, y).red)) == [100, 50, 0]
+}
+
+type Digits = Int where 1 <= it < 100_000_000_000_000_000
+type Power = Int where -40 <= it <= 40
+
+// What a person reads at the top of a bar that runs up to this value.
+fn stated_top(top: F64) -> F64 {
+  var picture = Picture(200, 200, background)
+  plot = Area { left: 10, top: 20, width: 10, height: 161 }
+  color_bar(edit picture, plot, reddened, level => level * top)
+  image = Image(picture)
+  image.bar(image.frames()[0]).top()
+}
+
+test "a bar's stated top is never under its true one, and is right to four digits" (
+  digits: Digits,
+  power: Power,
+) {
+  round = F64.from_decimal(digits, power)
+  for top in [round.nextafter(0), round, round.nextafter(F64.infinity())] {
+    expect top <= stated_top(top) < top + top / 999
+  }
 }
