@@ -45,7 +45,7 @@ It lists each mode's share of the power and its input phase. Then it has a row f
 - A run that succeeds has saved the side view and a cross-section of every plane. Each cross-section is drawn and titled from the beam at the plane of its own number. What the drawing makes of that beam is only tested.
 - The beam starts at the bench's waist with no Gouy phase, and goes through every element once, in order, each time carrying on from the last. Its Gouy phase is the same on both sides of a lens. The beam at a plane has been through just the elements that end at or before it. The formulas for a gap and a lens, including the phase that a gap adds, are only tested.
 - A mode's Gouy phase is (m + n + 1) times the beam's, and every mode that has any weight enters a pattern once, turned by that and by its input phase. Adding the modes up into a field, and printing their phases, are only tested.
-- The top of a scale is the greatest intensity that's put on it, so none goes past it. The colors and the bar's labels are only tested. The colors get steadily brighter, up to white, and a label is rounded to four digits.
+- The top of a scale is the greatest intensity that's put on it, so none goes past it. The colors and the bar's labels are only tested. The colors get steadily brighter, up to white, and the top label is rounded up to four digits.
 
 **Only tested**
 - The saved pictures are read back as a person would read them, by their own ticks, labels and color bars. At four planes of a mix of six modes, their intensities and phases match a direct Huygens–Fresnel integral that knows nothing of Gouy phases, to within 2.5% of the peak and 3°. On the side view's logarithmic scale, a pixel's true value has to lie between the labels around its color, give or take 5% and three rows of the bar. A plain Gaussian is read back too, at waists from far under a micrometer to many meters.

@@ -12,6 +12,7 @@ const ink = Pixel.of(srgb(0xc0c6d0))
 const tick_length = 5
 const label_offset = 10
 const usual_steps = 6
+const bar_digits = 4
 
 // The values at the two ends of an axis.
 pub data Span { low: F64, high: F64 }
@@ -84,8 +85,15 @@ pub fn left_axis(edit picture: Picture, plot: Area, span: Span, name: Str) {
   label(edit picture, name, plot.left - label_offset - font.width(name), plot.top - 30)
 }
 
+// The least number that a bar's label can state and that isn't under the value.
+fn rounded_up(value: F64) -> F64 {
+  (digits, power) = value.decimal_digits() else panic("a bar's values are finite")
+  dropped = max("{digits.abs()}".size - bar_digits, 0)
+  F64.from_decimal(digits.ceil_div(10.pow(dropped)), power + dropped)
+}
+
 // Draws a bar to the right of a plot. `shade` and `value` give the color and the label at each
-// level, and its top row is level 1.
+// level, and its top row is level 1. The top label is rounded up, so that no pixel is over it.
 pub fn color_bar(
   edit picture: Picture,
   plot: Area,
@@ -98,7 +106,8 @@ pub fn color_bar(
   for quarter in 0..=4 {
     y = bar.bottom() - 1 - quarter * (bar.height - 1) / 4
     picture.fill(Area { left: bar.right(), top: y, width: tick_length, height: 1 }, rule)
-    text = printf.format_double(value(F64(quarter) / 4), 'g', 4)
+    stated = if quarter == 4 { rounded_up(value(1)) } else { value(F64(quarter) / 4) }
+    text = printf.format_double(stated, 'g', bar_digits)
     label(edit picture, text, bar.right() + label_offset, y - font.digit_height / 2)
   }
 }
