@@ -76,3 +76,10 @@ test "the brightest pixel isn't over the top that the bar states" {
   image = Image(draw(Pattern(setup.mix, Trace(setup).input), ""))
   expect image.bar(image.frames()[1]).top() >= 2 / (pi * 0.79778 * 0.79778)
 }
+
+test "the x axis of a tight focus has labels that can be told apart" {
+  setup = bench.parse("wavelength 266 nm\nwaist 0.28 um\nmode 0 0 weight 1 phase 0 deg")
+  image = Image(draw(Pattern(setup.mix, Trace(setup).input), ""))
+  labels = image.text(0, intensity_plot.right(), intensity_plot.bottom() + 17)
+  expect labels.words().all(word => word.to_float() is not none)
+}
