@@ -44,3 +44,20 @@ test "a bar's stated top is never under its true one, and is right to four digit
     expect top <= stated_top(top) < top + top / 999
   }
 }
+
+// Beyond these powers of ten, the labels are no longer, and only their exponents change.
+test "an axis of any size can be read by its labels" {
+  end = F64.from_decimal(each(10..100), each(-7..=6))
+
+  // These are a cross-section's axis and the side view's.
+  for (span, width, steps) in [
+    (Span.around_zero(end), 481, usual_steps),
+    (Span { low: 0, high: end }, 1120, 12),
+  ] {
+    var picture = Picture(width + 140, 40, background)
+    plot = Area { left: 70, top: 0, width, height: 1 }
+    bottom_axis(edit picture, plot, span, "", steps)
+    axis = Image(picture).bottom_axis(plot)
+    expect axis.value(plot.right() - 1).is_near(end, end / 50)
+  }
+}
