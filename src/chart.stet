@@ -53,6 +53,17 @@ pub fn frame(edit picture: Picture, area: Area) {
   for x in [area.left - 1, area.right()] { picture.fill(Area { ..area, left: x, width: 1 }, rule) }
 }
 
+// Whether a space fits between the ticks' labels, when they're side by side along this many pixels.
+fn Span.has_room_for(self, ticks: [F64], pixels: Int) -> Bool {
+  for index in 1..ticks.size {
+    (left, right) = (ticks[index - 1], ticks[index])
+    needed = font.width("{number(left)}{number(right)}") / 2 + font.width(" ")
+    if @pixel(right, pixels) - @pixel(left, pixels) < needed { return false }
+  }
+
+  true
+}
+
 pub fn bottom_axis(
   edit picture: Picture,
   plot: Area,
@@ -60,7 +71,10 @@ pub fn bottom_axis(
   name: Str,
   most_steps: Int = usual_steps,
 ) {
-  for value in span.ticks(most_steps) {
+  var steps = most_steps
+  while steps > 1 and not span.has_room_for(span.ticks(steps), plot.width) { steps -= 1 }
+
+  for value in span.ticks(steps) {
     x = plot.left + span.pixel(value, plot.width)
     picture.fill(Area { left: x, top: plot.bottom(), width: 1, height: tick_length }, rule)
     text = number(value)
