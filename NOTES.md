@@ -4,6 +4,10 @@
 - **Is a mode's weight an amplitude or a power?** It's taken as an amplitude, so weights of 2 and 1 share the power 4 to 1.
 - **What's the wavelength?** The spec doesn't list one, but a beam can't be traced without it. A bench file may give it, and otherwise it's a helium-neon laser's 632.8 nm.
 - **Is the side view a slice or a projection?** It's a projection, as a beam looks in smoke. A slice through the axis would show nothing of a mode that's dark there.
+- **Should a beam that's too steep for paraxial optics be refused, or get a warning?** It gets neither. A 5 mm waist through a 5 mm lens is shown as a 0.2 µm spot, a third of the wavelength, which no real lens gives.
+- **Should a rerun remove the pictures of planes that are no longer marked?** They're kept, since nothing is ever deleted. So an old `plane-3.ppm` can sit beside a new bench's pictures, and look like one of them.
+- **Should a plane that's a hair past the end count as on the bench?** It doesn't. After gaps of 0.1 m and 0.2 m, a script's `plane 0.30000000000000004 m` is refused. Rounding to the nearest picometer would accept it.
+- **Should a bench file accept text from a word processor or a Windows shell?** It has to be UTF-8, with plain spaces and hyphens. UTF-16, a Latin-1 µ, a no-break space and a typeset minus are refused by line number, though the line may look right.
 
 ## Rules that must always hold
 1. Each mode's accumulated Gouy phase is (m + n + 1) times the beam's, and the beam's never jumps or starts again at a lens.

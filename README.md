@@ -6,7 +6,7 @@ Shows what a mix of Hermite–Gaussian laser modes looks like after a row of gap
     tmp/main examples/relay.bench tmp/pictures
 
 That saves these in the folder, and prints a table of widths and phases.
-- `side.ppm` is the intensity along the bench, seen from the side (y) and from above (x), on one logarithmic scale. Lenses are blue lines, and marked planes are green dashes.
+- `side.ppm` is the intensity along the bench, seen from the side (y) and from above (x), on one logarithmic scale. Lenses are blue lines, and marked planes are green dashes. A pixel is the mean over its height, at the middle of its column, so a focus that's smaller than a pixel looks dimmer than it is, or is missed. Mark a plane there to see it.
 - `plane-1.ppm`, `plane-2.ppm` and so on are the cross-sections, in the file's order. Each has the intensity on a linear scale, and the phase beside it. Each is zoomed to fit its own beam, so compare sizes by the axes.
 
 It exits with 1 if the bench is refused, and with 2 for a wrong command line or a file that can't be read or written.
@@ -40,18 +40,20 @@ It lists each mode's share of the power and its input phase. Then it has a row f
 ## How it's checked
 
 **Proved, and where each proof stops**
-- A bench with a negative gap is refused by the line of the first one. On any other bench of up to 1,000 km, the first plane that's outside is refused by its line, and the check refuses nothing else. Nothing is drawn or saved until the bench has been read and traced without a refusal. Reading the file's text into lengths and line numbers is only tested.
+- A bench with a negative gap is refused by the line of the first one. On any other bench of up to 1,000 km, the first plane that's outside is refused by its line, and the check refuses nothing else. Nothing is drawn or saved until the bench has been read and traced without a refusal. Reading the file's text into lengths, modes and line numbers is only tested. So is tracing's own refusal, of a beam that grows too wide.
 - Every file that's saved is exactly its PPM header plus three bytes for each pixel of the width and height that it states. It's synced, and it's only saved after a check that it isn't the bench file.
 - A run that succeeds has saved the side view and a cross-section of every plane. Each cross-section is drawn and titled from the beam at the plane of its own number. What the drawing makes of that beam is only tested.
 - The beam starts at the bench's waist with no Gouy phase, and goes through every element once, in order, each time carrying on from the last. Its Gouy phase is the same on both sides of a lens. The beam at a plane has been through just the elements that end at or before it. The formulas for a gap and a lens, including the phase that a gap adds, are only tested.
-- A mode's Gouy phase is (m + n + 1) times the beam's, and every mode that has any weight enters a pattern once, turned by that and by its input phase. Adding the modes up into a field, and printing their phases, are only tested.
+- A mode's Gouy phase is (m + n + 1) times the beam's, and every mode that has any weight enters a pattern once, turned by that and by its input phase. Scaling the file's modes to one watt, adding them up into a field, and printing their phases are only tested.
 - The top of a scale is the greatest intensity that's put on it, so none goes past it. The colors and the bar's labels are only tested. The colors get steadily brighter, up to white, and the top label is rounded up to four digits.
 
 **Only tested**
 - The saved pictures are read back as a person would read them, by their own ticks, labels and color bars. At four planes of a mix of six modes, their intensities and phases match a direct Huygens–Fresnel integral that knows nothing of Gouy phases, to within 2.5% of the peak and 3°. On the side view's logarithmic scale, a pixel's true value has to lie between the labels around its color, give or take 5% and three rows of the bar. A plain Gaussian is read back too, at waists from far under a micrometer to many meters.
 - The field, the widths and the side view's intensities match that integral more closely, on four other benches. It stops at order 3, so orders up to 100 are tested by a spot that's far off the axis, which has to keep its shape and follow its ray.
-- The beam's radius, curvature and Gouy phase match ray optics on generated benches of up to eight elements. Rounding can show in the table on an absurd bench, such as one that focuses a beam that's kilometers wide.
-- The side view keeps all of the light, and shows the beam in every column, even at a focus that's far thinner than a pixel.
+- The beam's radius, curvature and Gouy phase match ray optics on generated benches of up to eight elements. Rounding can show in the table, mostly in R, where a beam is many meters wide or too steep for paraxial optics. A 50 mm waist at 193 nm, through a 25 mm lens, has an R of 24.996 mm at the focal plane, where it should have 25.
+- The side view keeps all of the light, and shows the beam in every column, even at a focus that's far thinner than a pixel. However crowded the lenses and planes are, their marks cover at most two of any eight columns.
+- A bar's top label is never under its brightest pixel, and the labels of a bottom axis don't run together.
+- A plane that's at the end of a gap on paper is there on the bench too, for gaps of up to 17 digits.
 - The line that's refused in a generated file, the messages, the table, a power cut after a run, and the largest inputs. All 10,201 modes at once take about 16 seconds on four cores, and a usual bench about a tenth of a second.
 
 **Checked at run time**
