@@ -332,3 +332,65 @@ test "a power cut after a run leaves no picture empty or cut short" with scenari
     }
   })
 }
+
+const too_steep = "warning: the beam is too steep for paraxial optics"
+
+const tight_focus = """
+  waist 5 mm
+  mode 0 0 weight 1 phase 0 deg
+  lens 5 mm
+  gap 10 mm
+  plane 5 mm
+  """
+
+const tight_focus_table = """
+          power  phase
+              %    deg
+  HG0,0  100.00   0.00
+
+              z           w          Wx          Wy     R    Gouy   HG0,0
+             mm          mm          mm          mm    mm     deg     deg
+  input       0           5           5           5  flat    0.00    0.00
+  lens 5 mm   0           5           5           5    -5    0.00    0.00
+  plane 1     5  0.00020143  0.00020143  0.00020143     5   90.00   90.00
+  gap 10 mm  10           5           5           5     5  180.00  180.00
+  """
+
+test "a spot that's smaller than the wavelength comes with a warning" with scenarios {
+  with_bench(tight_focus, () => {
+    expect run_command("bench out") == CommandResult {
+      stdout: "{tight_focus_table}\n",
+      stderr: "beam-modes: line 3: {too_steep}\n",
+    }
+
+    expect is_whole_ppm("out/side.ppm") and is_whole_ppm("out/plane-1.ppm")
+  })
+}
+
+test "a high order makes the input too steep, and the waist's line is named once" with scenarios {
+  text = """
+    mode 0 0 weight 1 phase 0 deg
+    mode 0 49 weight 0.5 phase 0 deg
+    waist 10 um
+    gap 5 mm
+    lens 1 mm
+    gap 2 mm
+    """
+  table_text = """
+            power  phase
+                %    deg
+    HG0,0   80.00   0.00
+    HG0,49  20.00   0.00
+
+                z        w       Wx        Wy        R    Gouy   HG0,0    HG0,49
+               mm       mm       mm        mm       mm     deg     deg       deg
+    input       0     0.01     0.01  0.045387     flat    0.00    0.00      0.00
+    gap 5 mm    5  0.10121  0.10121   0.45936   5.0493   84.33   84.33   4216.48
+    lens 1 mm   5  0.10121  0.10121   0.45936   -1.247   84.33   84.33   4216.48
+    gap 2 mm    7  0.06125  0.06125     0.278  0.75503  260.60  260.60  13030.17
+    """
+  with_bench(text, () => {
+    expect run_command("bench out")
+      == CommandResult { stdout: "{table_text}\n", stderr: "beam-modes: line 3: {too_steep}\n" }
+  })
+}
