@@ -1,4 +1,5 @@
 // These tests run the real main on a simulated machine.
+import math { pi }
 import server/scenarios { CommandResult, read_file, read_file_bytes, run_command, write_file }
 import ./diffraction { Complex, position, samples, spacing }
 import ./length { Meters }
@@ -392,5 +393,53 @@ test "a high order makes the input too steep, and the waist's line is named once
   with_bench(text, () => {
     expect run_command("bench out")
       == CommandResult { stdout: "{table_text}\n", stderr: "beam-modes: line 3: {too_steep}\n" }
+  })
+}
+
+// These ranges put the input and the lenses on both sides of the limit. Low orders draw quickly.
+type LowOrder = Int where 0 <= it <= 3
+type Micrometers = Int where 1 <= it <= 300
+type Millimeters = Int where 1 <= it <= 20
+type Step = gap(Millimeters) | converge(Millimeters) | diverge(Millimeters)
+type Steps = List<Step> where it.size <= 6
+
+// The model follows a complex ray. The size of its slope is the angle at which the beam spreads
+// from the waist that it has in that stretch, so the model never has to find a waist.
+test "on any bench, the warning names the first line where the beam is too steep, if there's one" (
+  waist: Micrometers,
+  is_infrared: Bool,
+  lit: (LowOrder, LowOrder),
+  steps: Steps,
+) with scenarios {
+  nanometers = if is_infrared { 1550 } else { 405 }
+  var lines: List<Text> = [
+    "wavelength {nanometers} nm",
+    "mode {lit.0} {lit.1} weight 0.01 phase 0 deg",
+    "waist {waist} um",
+  ]
+
+  var height = Complex { re: F64(waist) * 1e-6, im: 0 }
+  var slope = Complex { re: 0, im: F64(nanometers) * 1e-9 / (pi * height.re) }
+  steepest_slope = 0.2 / F64(2 * max(lit.0, lit.1) + 1).sqrt()
+  var steep_lines: List<Int> = if slope.im > steepest_slope { [lines.size] } else { [] }
+  for step in steps {
+    match step {
+      :gap(millimeters) => {
+        lines.push("gap {millimeters} mm")
+        height += slope * (F64(millimeters) / 1000)
+      }
+      :converge(millimeters) | :diverge(millimeters) => {
+        focal_length = millimeters * if step is :converge(_) { 1 } else { -1 }
+        lines.push("lens {focal_length} mm")
+        slope -= height / (F64(focal_length) / 1000)
+        if slope.power().sqrt() > steepest_slope { steep_lines.push(lines.size) }
+      }
+    }
+  }
+
+  expected = steep_lines.first().map(line => "beam-modes: line {line}: {too_steep}\n") else ""
+  with_bench(lines.join("\n"), () => {
+    outcome = run_command("bench out")
+    expect outcome.exit_code == 0 and outcome.stderr == expected
   })
 }
