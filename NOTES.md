@@ -4,7 +4,6 @@
 - **Is a mode's weight an amplitude or a power?** It's taken as an amplitude, so weights of 2 and 1 share the power 4 to 1.
 - **What's the wavelength?** The spec doesn't list one, but a beam can't be traced without it. A bench file may give it, and otherwise it's a helium-neon laser's 632.8 nm.
 - **Is the side view a slice or a projection?** It's a projection, as a beam looks in smoke. A slice through the axis would show nothing of a mode that's dark there.
-- **Should a beam that's too steep for paraxial optics be refused, or get a warning?** It gets neither. A 5 mm waist through a 5 mm lens is shown as a 0.2 µm spot, a third of the wavelength, which no real lens gives.
 - **Should a rerun remove the pictures of planes that are no longer marked?** They're kept, since nothing is ever deleted. So an old `plane-3.ppm` can sit beside a new bench's pictures, and look like one of them.
 - **Should a plane that's a hair past the end count as on the bench?** It doesn't. After gaps of 0.1 m and 0.2 m, a script's `plane 0.30000000000000004 m` is refused. Rounding to the nearest picometer would accept it.
 - **Should a bench file accept text from a word processor or a Windows shell?** It has to be UTF-8, with plain spaces and hyphens. UTF-16, a Latin-1 µ, a no-break space and a typeset minus are refused by line number, though the line may look right.
@@ -16,6 +15,7 @@
 4. Every PPM file is exactly its header plus three bytes per pixel of its stated width and height, even after a power cut.
 5. No pixel is brighter than the top of that picture's own scale.
 6. The beam never vanishes from the side view, however tightly it's focused, and however many lenses or planes are marked.
+7. A run that succeeds warns just when the beam is too steep, and otherwise leaves standard error empty.
 
 ## Other rules
 - Weights are relative: the mix is scaled to one watt. A weight can't be negative, and at least one has to be more than 0.
@@ -26,6 +26,7 @@
 - To keep the numbers in range, a length, a whole bench or a beam radius of more than 1,000 km is refused by line number.
 - A gap may be 0, and a bench may have no elements or no planes.
 - A plane that's where a lens stands shows the beam just after the lens.
+- Steepness is judged after each lens, even one that's last on the bench, or that the next lens undoes at the same place.
 - The field varies as exp(i(ωt − kz)), so a Gouy phase adds to a mode's input phase. The phase plot leaves out kz and the wavefront's curvature.
 - Gouy phases in the table aren't wrapped at 360°. Input phases are.
 - In a cross-section, x runs to the right and y runs up. The phase plot is dimmed by the intensity, on the same scale as the plot beside it.

@@ -11,6 +11,14 @@ That saves these in the folder, and prints a table of widths and phases.
 
 It exits with 1 if the bench is refused, and with 2 for a wrong command line or a file that can't be read or written.
 
+## Warnings
+
+A warning goes to standard error, and changes no table, picture or exit code. A run that's refused or fails prints its error alone.
+
+    beam-modes: line 3: warning: the beam is too steep for paraxial optics
+
+Don't trust the widths and pictures from that point of the bench on. The beam's steepness is λ / (π w0) × √(2k + 1), and the limit is 0.2. Here w0 is the waist that the beam has in that stretch, whether or not it reaches it, and k is the highest m or n among the modes that have any weight. The line is the `waist` line if the input is over the limit, and otherwise the first lens that takes the beam over it.
+
 ## The bench file
 
     wavelength 1064 nm                # optional, and 632.8 nm if it's left out
@@ -45,6 +53,7 @@ It lists each mode's share of the power and its input phase. Then it has a row f
 - A run that succeeds has saved the side view and a cross-section of every plane. Each cross-section is drawn and titled from the beam at the plane of its own number. What the drawing makes of that beam is only tested.
 - The beam starts at the bench's waist with no Gouy phase, and goes through every element once, in order, each time carrying on from the last. Its Gouy phase is the same on both sides of a lens. The beam at a plane has been through just the elements that end at or before it. The formulas for a gap and a lens, including the phase that a gap adds, are only tested.
 - A mode's Gouy phase is (m + n + 1) times the beam's, and every mode that has any weight enters a pattern once, turned by that and by its input phase. Scaling the file's modes to one watt, adding them up into a field, and printing their phases are only tested.
+- A run that's refused or fails prints no warning. Which warnings a run that succeeds prints is only tested.
 - The top of a scale is the greatest intensity that's put on it, so none goes past it. The colors and the bar's labels are only tested. The colors get steadily brighter, up to white, and the top label is rounded up to four digits.
 
 **Only tested**
@@ -54,6 +63,7 @@ It lists each mode's share of the power and its input phase. Then it has a row f
 - The side view keeps all of the light, and shows the beam in every column, even at a focus that's far thinner than a pixel. However crowded the lenses and planes are, their marks cover at most two of any eight columns.
 - A bar's top label is never under its brightest pixel, and the labels of a bottom axis don't run together.
 - A plane that's at the end of a gap on paper is there on the bench too, for gaps of up to 17 digits.
+- The steep warning names the line that ray optics does, on generated benches of up to six elements, and the limit is tried from both sides at orders up to 100.
 - The line that's refused in a generated file, the messages, the table, a power cut after a run, and the largest inputs. All 10,201 modes at once take about 16 seconds on four cores, and a usual bench about a tenth of a second.
 
 **Checked at run time**

@@ -32,9 +32,10 @@ pub fn Beam.after_lens(self, focal_length: F64) -> Beam {
 }
 
 // Where the fundamental mode's intensity falls to 1/e^2 of its peak.
-pub fn Beam.radius(self) -> F64 {
-  @past_waist.hypot(@rayleigh_range) * (@wavelength / (pi * @rayleigh_range)).sqrt()
-}
+pub fn Beam.radius(self) -> F64 { @past_waist.hypot(@rayleigh_range) * @divergence() }
+
+// The angle at which the fundamental mode spreads, far from its waist w0: wavelength / (pi w0).
+pub fn Beam.divergence(self) -> F64 { (@wavelength / (pi * @rayleigh_range)).sqrt() }
 
 // Positive where the beam is spreading, and none where the wavefront is flat.
 pub fn Beam.wavefront_radius(self) -> F64? {

@@ -8,12 +8,19 @@ import ./refusal { Keyword, Missing, Problem, Refusal }
 const helium_neon: PositiveLength = 0.000_000_632_8
 
 // The beam has its waist at the start of the bench.
-pub data Bench { wavelength: PositiveLength, waist: PositiveLength, mix: Mix, layout: Layout }
+pub data Bench {
+  wavelength: PositiveLength,
+  waist: PositiveLength,
+  waist_line: Int,
+  mix: Mix,
+  layout: Layout,
+}
 
 // What the lines so far have said.
 type Draft {
   wavelength: PositiveLength? = none,
   waist: PositiveLength? = none,
+  waist_line: Int? = none,
   modes: Map<(Order, Order), Mode> = Map(),
   elements: List<Element> = [],
   planes: List<Plane> = [],
@@ -31,9 +38,9 @@ pub fn parse(text: Str) -> Bench {
   }
 
   layout = Layout(draft.elements, draft.planes)
-  waist = draft.waist else fail Missing.waist
+  (some(waist), some(waist_line)) = (draft.waist, draft.waist_line) else fail Missing.waist
   mix = Mix.of(draft.modes.values()) else fail Missing.light
-  Bench { wavelength: draft.wavelength else helium_neon, waist, mix, layout }
+  Bench { wavelength: draft.wavelength else helium_neon, waist, waist_line, mix, layout }
 }
 
 // A bare carriage return ends a line too, or a comment would run on over the next one.
@@ -45,7 +52,10 @@ fn Draft.add(edit self, line: Int, first_word: Str, arguments: [Str]) {
   keyword = Keyword.from_name(first_word) else fail Problem.unknown_keyword
   match keyword {
     :wavelength => set_once(edit @wavelength, keyword, arguments)
-    :waist => set_once(edit @waist, keyword, arguments)
+    :waist => {
+      set_once(edit @waist, keyword, arguments)
+      @waist_line = line
+    }
     :mode => {
       mode = read_mode(arguments)
       if @modes.has((mode.m, mode.n)) { fail Problem.repeated(keyword) }

@@ -3,6 +3,7 @@ import cli
 import io
 import system
 import ./bench { Bench }
+import ./paraxial
 import ./pattern { Pattern }
 import ./picture { Picture }
 import ./refusal
@@ -82,6 +83,9 @@ fn run(options: Options) {
     }
   }
 
+  // A run that fails has printed no warning.
+  claim if fails { io.print_error never called }
+
   setup = bench.parse(io.read(options.bench.path()).utf8_lossy())
   path = Trace(setup)
 
@@ -96,6 +100,9 @@ fn run(options: Options) {
   }
 
   io.write_stdout(report.tables(setup, path))
+  if paraxial.first_steep_line(setup, path) is some(line) {
+    io.print_error("beam-modes: line {line}: warning: the beam is too steep for paraxial optics")
+  }
 }
 
 fn report_error(exit_code: u8, message: Str) -> u8 {

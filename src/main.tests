@@ -443,3 +443,13 @@ test "on any bench, the warning names the first line where the beam is too steep
     expect outcome.exit_code == 0 and outcome.stderr == expected
   })
 }
+
+test "a run that's refused or fails prints its error alone" with scenarios {
+  (last_line, exit_code) = each(("plane 11 mm", 1), ("gap 1e6 m", 1), ("plane 0 mm", 2))
+  with_bench("{tight_focus}\n{last_line}", () => {
+    write_file("out/plane-2.ppm/in-the-way", "")
+    outcome = run_command("bench out")
+    expect outcome.exit_code == exit_code
+    expect outcome.stderr.lines().size == 1 and not outcome.stderr.contains("warning")
+  })
+}

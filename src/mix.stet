@@ -21,7 +21,11 @@ pub fn Mode.gouy(self, beam: Beam) -> F64 {
 pub fn Mode.name(self) -> Text { "HG{@m},{@n}" }
 
 // The weights are scaled so that the whole mix has a power of 1.
-pub type Mix { pub readonly modes: List<Mode> }
+pub type Mix {
+  pub readonly modes: List<Mode>,
+  // The highest m or n of the modes that were given any weight, even one that scaling rounds to 0.
+  pub readonly highest_order: Order,
+}
 
 // Returns none if the modes carry no light. No two of them may have the same orders.
 pub fn Mix.of(modes: [Mode]) -> Mix? {
@@ -29,5 +33,8 @@ pub fn Mix.of(modes: [Mode]) -> Mix? {
   largest = (try modes.max_by(mode => mode.weight)).weight
   if largest == 0 { return none }
   norm = modes.sum(mode => (mode.weight / largest).powi(2)).sqrt()
-  Mix { modes: modes.map(mode => Mode { ..mode, weight: mode.weight / largest / norm }) }
+  Mix {
+    modes: modes.map(mode => Mode { ..mode, weight: mode.weight / largest / norm }),
+    highest_order: try modes.filter(mode => mode.weight > 0).map(mode => max(mode.m, mode.n)).max(),
+  }
 }

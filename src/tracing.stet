@@ -6,7 +6,7 @@ import ./length { Meters, longest }
 import ./refusal { Refusal }
 
 // The beam just after an element, which ends `at` that distance along the bench.
-pub data Stop { at: Meters, part: Part, beam: Beam }
+pub data Stop { line: Int, at: Meters, part: Part, beam: Beam }
 
 // What an element does to the beam that reaches it.
 spec fn through(part: Part, beam: Beam) -> Beam {
@@ -44,6 +44,7 @@ pub fn Trace.new(bench: Bench) -> Trace {
   claim if succeeds {
     identical(result.input, Beam.at_waist(F64(bench.wavelength), F64(bench.waist)))
       and result.stops.map(stop => stop.part) == bench.layout.elements.map(element => element.part)
+      and result.stops.map(stop => stop.line) == bench.layout.elements.map(element => element.line)
   }
 
   input = Beam.at_waist(F64(bench.wavelength), F64(bench.waist))
@@ -65,7 +66,7 @@ pub fn Trace.new(bench: Bench) -> Trace {
     // A row of lenses can widen the beam exponentially, which would soon overflow a float.
     if beam.radius() > F64(longest) { fail Refusal { line: element.line, problem: :beam_too_wide } }
 
-    stops.push(Stop { at, part: element.part, beam })
+    stops.push(Stop { line: element.line, at, part: element.part, beam })
   }
 
   Trace { input, stops }
