@@ -453,3 +453,62 @@ test "a run that's refused or fails prints its error alone" with scenarios {
     expect outcome.stderr.lines().size == 1 and not outcome.stderr.contains("warning")
   })
 }
+
+// Runs the command on a plain 1 mm beam, whose bench goes on from line 3 with these lines.
+fn expect_outcome(lines: Str, expected: CommandResult) {
+  with_bench("waist 1 mm\nmode 0 0 weight 1 phase 0 deg\n{lines}", () => {
+    expect run_command("bench out") == expected
+  })
+}
+
+const plain_mode_table = """
+          power  phase
+              %    deg
+  HG0,0  100.00   0.00
+  """
+
+test "a plane at the sum that a script printed is on the bench" with scenarios {
+  beam_table = """
+                  z       w      Wx      Wy           R  Gouy  HG0,0
+                 mm      mm      mm      mm          mm   deg    deg
+    input         0       1       1       1        flat  0.00   0.00
+    gap 100 mm  100  1.0002  1.0002  1.0002  2.4657e+05  1.15   1.15
+    gap 200 mm  300  1.0018  1.0018  1.0018       82457  3.46   3.46
+    plane 1     300  1.0018  1.0018  1.0018       82457  3.46   3.46
+    """
+  expect_outcome("gap 0.1 m\ngap 0.2 m\nplane 0.30000000000000004 m", CommandResult {
+    stdout: "{plain_mode_table}\n\n{beam_table}\n",
+  })
+}
+
+test "a plane is after a lens that a script's gaps put a hair past it" with scenarios {
+  beam_table = """
+                                    z        w       Wx       Wy           R  Gouy  HG0,0
+                                   mm       mm       mm       mm          mm   deg    deg
+    input                           0        1        1        1        flat  0.00   0.00
+    gap 33.333333333 mm  33.333333333        1        1        1  7.3945e+05  0.38   0.38
+    gap 33.333333334 mm  66.666666667   1.0001   1.0001   1.0001  3.6977e+05  0.77   0.77
+    gap 33.333333333 mm           100   1.0002   1.0002   1.0002  2.4657e+05  1.15   1.15
+    lens 100 mm                   100   1.0002   1.0002   1.0002     -100.04  1.15   1.15
+    plane 1                       100   1.0002   1.0002   1.0002     -100.04  1.15   1.15
+    gap 10 mm                     110  0.90023  0.90023  0.90023     -90.045  1.28   1.28
+    """
+  expect_outcome(
+    "{"gap 33.333333333333336 mm\n".repeat(3)}lens 100 mm\ngap 10 mm\nplane 100 mm",
+    CommandResult { stdout: "{plain_mode_table}\n\n{beam_table}\n" },
+  )
+}
+
+test "half a picometer past the end is refused, and so is any negative gap or plane"
+    with scenarios {
+  outside = "the plane is outside the bench, which runs from 0 to 300 mm"
+  (lines, message) = each(
+    ("plane 300.0000000004 mm\nplane 300.0000000005 mm", Text("line 5: {outside}")),
+    ("plane -0.0000000001 mm", Text("line 4: {outside}")),
+    ("gap -0.0000000001 mm", Text("line 4: a gap can't be negative")),
+  )
+  expect_outcome("gap 300 mm\n{lines}", CommandResult {
+    exit_code: 1,
+    stderr: "beam-modes: {message}\n",
+  })
+}
