@@ -184,3 +184,49 @@ test "a file means the same, and has the same line numbers, however its lines en
 
   expect outcome(mixed) == outcome(plain)
 }
+
+// Some tenths of a picometer, and then a few hairs more or less. Sums of these often land on a half
+// or a whole picometer, or just to one side of it.
+type Tenths = Int where 1 <= it <= 25
+type Hairs = Int where -2 <= it <= 2
+type TinyLength { tenths: Tenths, hairs: Hairs }
+type TinyGaps = List<TinyLength> where it.size <= 100
+
+// A hair is 10^-35 of a picometer.
+const hairs_per_picometer: i128 = 100_000_000_000_000_000_000_000_000_000_000_000
+
+fn TinyLength.in_hairs(self) -> i128 { hairs_per_picometer / 10 * @tenths + @hairs }
+
+fn nearest_picometer(hairs: i128) -> i128 {
+  (hairs + hairs_per_picometer / 2) / hairs_per_picometer
+}
+
+test "a plane and the end of each gap are at the nearest picometer, and a half goes up" (
+  gaps: TinyGaps,
+  plane: TinyLength,
+) {
+  var text = "waist 1 mm\nmode 0 0 weight 1 phase 0 deg\n", on_paper: i128 = 0
+  for gap in gaps {
+    on_paper += gap.in_hairs()
+    text.add("gap {gap.in_hairs()}e-47 m\n")
+    layout = parse("{text}plane {on_paper}e-44 mm").layout
+    expect i128(layout.length.units) == nearest_picometer(on_paper)
+    expect layout.planes[0].at == layout.length
+  }
+
+  text.add("plane {plane.in_hairs()}e-38 nm")
+  if nearest_picometer(plane.in_hairs()) <= nearest_picometer(on_paper) {
+    expect i128(parse(text).layout.planes[0].at.units) == nearest_picometer(plane.in_hairs())
+  } else {
+    expect parse(text) fails Refusal { problem: :plane_outside(_), .. }
+  }
+}
+
+test "a wavelength, a waist and a focal length are rounded away from zero" (tiny: TinyLength) {
+  written = "{tiny.in_hairs()}e-47 m"
+  bench =
+    parse("wavelength {written}\nwaist {written}\nlens -{written}\nmode 0 0 weight 1 phase 0 deg")
+  expect i128(bench.waist.units) == (tiny.in_hairs() - 1) / hairs_per_picometer + 1
+  expect bench.wavelength == bench.waist
+  expect bench.layout.elements[0].part is :lens(focal_length) and focal_length == -bench.waist
+}
