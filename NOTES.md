@@ -5,7 +5,6 @@
 - **What's the wavelength?** The spec doesn't list one, but a beam can't be traced without it. A bench file may give it, and otherwise it's a helium-neon laser's 632.8 nm.
 - **Is the side view a slice or a projection?** It's a projection, as a beam looks in smoke. A slice through the axis would show nothing of a mode that's dark there.
 - **Should a rerun remove the pictures of planes that are no longer marked?** They're kept, since nothing is ever deleted. So an old `plane-3.ppm` can sit beside a new bench's pictures, and look like one of them.
-- **Should a plane that's a hair past the end count as on the bench?** It doesn't. After gaps of 0.1 m and 0.2 m, a script's `plane 0.30000000000000004 m` is refused. Rounding to the nearest picometer would accept it.
 - **Should a bench file accept text from a word processor or a Windows shell?** It has to be UTF-8, with plain spaces and hyphens. UTF-16, a Latin-1 µ, a no-break space and a typeset minus are refused by line number, though the line may look right.
 
 ## Rules that must always hold
@@ -16,14 +15,16 @@
 5. No pixel is brighter than the top of that picture's own scale.
 6. The beam never vanishes from the side view, however tightly it's focused, and however many lenses or planes are marked.
 7. A run that succeeds warns just when the beam is too steep, and otherwise leaves standard error empty.
+8. A plane and the end of a gap that round to the same picometer are at the same place.
 
 ## Other rules
 - Weights are relative: the mix is scaled to one watt. A weight can't be negative, and at least one has to be more than 0.
 - A line ends with LF, CR LF or a bare CR, and one file may mix them.
 - A mode, the waist or the wavelength that's given twice is refused.
 - Only one problem is reported: the first unreadable line, or else the first negative gap, or else the gap that makes the bench too long, or else the first plane that's outside.
-- Lengths are exact to the picometer, and anything finer is rounded away from zero. Gaps are added up first, to 30 decimal places of a meter, so it's the place where each one ends that's rounded.
-- To keep the numbers in range, a length, a whole bench or a beam radius of more than 1,000 km is refused by line number.
+- A plane's place, and the place where each gap ends, are rounded to the nearest picometer, with a half going up. Gaps are added up first, with all of their digits. Other lengths are rounded away from zero, to a picometer.
+- A gap or a plane that's negative as written is refused, however small. `-0` is 0.
+- To keep the numbers in range, a length as written, a whole bench or a beam radius of more than 1,000 km is refused by line number.
 - A gap may be 0, and a bench may have no elements or no planes.
 - A plane that's where a lens stands shows the beam just after the lens.
 - Steepness is judged after each lens, even one that's last on the bench, or that the next lens undoes at the same place.

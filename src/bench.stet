@@ -67,7 +67,7 @@ fn Draft.add(edit self, line: Int, first_word: Str, arguments: [Str]) {
         FocalLength.of(read_length(keyword, arguments)) else fail Problem.zero_focal_length
       @elements.push(Element { line, part: :lens(focal_length) })
     }
-    :plane => @planes.push(Plane { line, at: read_length(keyword, arguments) })
+    :plane => @planes.push(Plane { line, at: read_place(arguments) })
   }
 }
 
@@ -80,6 +80,11 @@ fn set_once(edit setting: PositiveLength?, keyword: Keyword, arguments: [Str]) {
 fn read_length(keyword: Keyword, arguments: [Str]) -> Length {
   [number, unit] = arguments else fail Problem.malformed(keyword)
   length.read(number, unit) catch e { fail Problem.bad_length(e) }
+}
+
+fn read_place(arguments: [Str]) -> Length {
+  [number, unit] = arguments else fail Problem.malformed(:plane)
+  length.read_place(number, unit) catch e { fail Problem.bad_length(e) }
 }
 
 fn read_gap(edit ruler: Ruler, arguments: [Str]) -> Length {

@@ -31,6 +31,19 @@ test "a length reads back as it's printed" (length: Length) {
 
 test "a gap that's negative stays so, even if it's less than the last one was rounded by" {
   var ruler = Ruler()
-  expect ruler.read_gap("0.0001", "nm") == 0.000_000_000_001
+  expect ruler.read_gap("0.0005", "nm") == 0.000_000_000_001
   expect ruler.read_gap(each("-0.0001", "-1e-400"), "nm") == -0.000_000_000_001
+}
+
+test "digits that are very far down are kept, and carry all the way up" {
+  var ruler = Ruler()
+  expect ruler.read_gap("1e-99999999999999999999", "m") == 0
+  expect ruler.read_gap("0.0004{"9".repeat(1000)}", "nm") == 0
+  expect ruler.read_gap("1e-1004", "nm") == 0.000_000_000_001
+}
+
+test "a place may be 0 with either sign, and as far as 1,000 km" {
+  expect read_place(each("-0", "1e-400"), "m") == 0
+  expect read_place(each("1e6", "999999.9999999999995"), "m") == longest
+  expect read_place("1000000.0000000000001", "m") fails :too_long
 }
