@@ -512,3 +512,28 @@ test "half a picometer past the end is refused, and so is any negative gap or pl
     stderr: "beam-modes: {message}\n",
   })
 }
+
+const not_from_this_bench = "beam-modes: warning: not from this bench:"
+
+test "pictures from an earlier bench are named, and kept" with scenarios {
+  text = "waist 0.5 mm\nmode 0 0 weight 1 phase 0 deg\ngap 1 m\nplane 500 mm"
+  beam_table = """
+                    z        w       Wx       Wy       R   Gouy  HG0,0
+                   mm       mm       mm       mm      mm    deg    deg
+    input           0      0.5      0.5      0.5    flat   0.00   0.00
+    plane 1       500  0.53905  0.53905  0.53905  3580.9  21.94  21.94
+    gap 1000 mm  1000   0.6421   0.6421   0.6421  2540.4  38.86  38.86
+    """
+  others = ["plane-10.ppm", "plane-2.ppm", "plane-02.ppm", "plane-0.ppm", "notes.txt"]
+  with_bench(text, () => {
+    write_file("out/plane-1.ppm", "old")
+    for name in others { write_file("out/{name}", "old") }
+    expect run_command("bench out") == CommandResult {
+      stdout: "{plain_mode_table}\n\n{beam_table}\n",
+      stderr: "{not_from_this_bench} plane-2.ppm, plane-10.ppm\n",
+    }
+
+    expect is_whole_ppm("out/plane-1.ppm")
+    for name in others { expect read_file("out/{name}") == "old" }
+  })
+}
