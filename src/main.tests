@@ -537,3 +537,54 @@ test "pictures from an earlier bench are named, and kept" with scenarios {
     for name in others { expect read_file("out/{name}") == "old" }
   })
 }
+
+// In order of number. The last two are too large for an Int.
+const plane_numbers: List<Text> = [
+  "1", "2", "3", "9", "10", "11", "100", "99999999999999999999", "100000000000000000000",
+]
+
+// The program gives none of these names to a picture.
+const near_misses: List<Text> = [
+  "plane-0.ppm",
+  "plane-04.ppm",
+  "plane-+4.ppm",
+  "plane--4.ppm",
+  "plane- 4.ppm",
+  "plane-4.0.ppm",
+  "plane-４.ppm",
+  "plane-.ppm",
+  "plane-4",
+  "plane-4.PPM",
+  "plane-4.ppm.bak",
+  "Plane-4.ppm",
+  "old-plane-4.ppm",
+  "older/plane-4.ppm",
+]
+
+type Leftover = nothing | file | folder
+type PlaneCount = Int where 0 <= it <= 3
+
+test "whatever is in the folder, just the planes that this bench lacks are named, and all is kept" (
+  planes: PlaneCount,
+  leftovers: [Leftover; 9],
+  is_steep: Bool,
+) with scenarios {
+  var kept = copy near_misses, named = List<Text>()
+  for index in planes..plane_numbers.size {
+    if leftovers[index] is :nothing { continue }
+    name = "plane-{plane_numbers[index]}.ppm"
+    named.push(name)
+    kept.push(if leftovers[index] is :folder { "{name}/inside" } else { name })
+  }
+
+  var warnings: Text = if is_steep { "beam-modes: line 1: {too_steep}\n" } else { "" }
+  if not named.is_empty() { warnings.add("{not_from_this_bench} {named.join(", ")}\n") }
+
+  waist = if is_steep { "1 um" } else { "1 mm" }
+  with_bench("waist {waist}\nmode 0 0 weight 1 phase 0 deg\n{"plane 0 m\n".repeat(planes)}", () => {
+    for name in kept { write_file("out/{name}", "old") }
+    outcome = run_command("bench out")
+    expect outcome.exit_code == 0 and outcome.stderr == warnings
+    for name in kept { expect read_file("out/{name}") == "old" }
+  })
+}
