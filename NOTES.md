@@ -4,7 +4,6 @@
 - **Is a mode's weight an amplitude or a power?** It's taken as an amplitude, so weights of 2 and 1 share the power 4 to 1.
 - **What's the wavelength?** The spec doesn't list one, but a beam can't be traced without it. A bench file may give it, and otherwise it's a helium-neon laser's 632.8 nm.
 - **Is the side view a slice or a projection?** It's a projection, as a beam looks in smoke. A slice through the axis would show nothing of a mode that's dark there.
-- **Should a rerun remove the pictures of planes that are no longer marked?** They're kept, since nothing is ever deleted. So an old `plane-3.ppm` can sit beside a new bench's pictures, and look like one of them.
 - **Should a bench file accept text from a word processor or a Windows shell?** It has to be UTF-8, with plain spaces and hyphens. UTF-16, a Latin-1 µ, a no-break space and a typeset minus are refused by line number, though the line may look right.
 
 ## Rules that must always hold
@@ -14,8 +13,9 @@
 4. Every PPM file is exactly its header plus three bytes per pixel of its stated width and height, even after a power cut.
 5. No pixel is brighter than the top of that picture's own scale.
 6. The beam never vanishes from the side view, however tightly it's focused, and however many lenses or planes are marked.
-7. A run that succeeds warns just when the beam is too steep, and otherwise leaves standard error empty.
+7. A run that succeeds warns just when the beam is too steep or old pictures remain, and otherwise leaves standard error empty.
 8. A plane and the end of a gap that round to the same picometer are at the same place.
+9. Nothing in my folder is deleted.
 
 ## Other rules
 - Weights are relative: the mix is scaled to one watt. A weight can't be negative, and at least one has to be more than 0.
@@ -33,3 +33,4 @@
 - In a cross-section, x runs to the right and y runs up. The phase plot is dimmed by the intensity, on the same scale as the plot beside it.
 - In the side view, a lens's or a plane's label is left out if it would overlap the one before. One that's less than 8 pixels past the last line of its kind is only a tick above the plot, with no label.
 - The folder is made if it's missing. Pictures of the same names are replaced, unless one is the bench file. Other files are left alone, including the pictures of planes that an earlier run had.
+- The warning of old pictures goes by name alone, so it names a folder, a link or the bench file too, if that has such a name.

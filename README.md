@@ -19,6 +19,10 @@ A warning goes to standard error, and changes no table, picture or exit code. A 
 
 Don't trust the widths and pictures from that point of the bench on. The beam's steepness is λ / (π w0) × √(2k + 1), and the limit is 0.2. Here w0 is the waist that the beam has in that stretch, whether or not it reaches it, and k is the highest m or n among the modes that have any weight. The line is the `waist` line if the input is over the limit, and otherwise the first lens that takes the beam over it.
 
+    beam-modes: warning: not from this bench: plane-2.ppm, plane-3.ppm
+
+These are in the folder, and have the names of planes that this bench doesn't have. They're in order of number, and none is deleted. A name that the program never gives, such as `plane-02.ppm` or `plane-0.ppm`, is passed over. This warning comes second, and is left out if the folder can't be listed.
+
 ## The bench file
 
     wavelength 1064 nm                # optional, and 632.8 nm if it's left out
@@ -54,6 +58,7 @@ It lists each mode's share of the power and its input phase. Then it has a row f
 - The beam starts at the bench's waist with no Gouy phase, and goes through every element once, in order, each time carrying on from the last. Its Gouy phase is the same on both sides of a lens. The beam at a plane has been through just the elements that end at or before it. The formulas for a gap and a lens, including the phase that a gap adds, are only tested.
 - A mode's Gouy phase is (m + n + 1) times the beam's, and every mode that has any weight enters a pattern once, turned by that and by its input phase. Scaling the file's modes to one watt, adding them up into a field, and printing their phases are only tested.
 - A run that's refused or fails prints no warning. Which warnings a run that succeeds prints is only tested.
+- The only changes to the disk are making the folder and saving this bench's pictures, so nothing is deleted. A picture does replace a file of the same name.
 - The top of a scale is the greatest intensity that's put on it, so none goes past it. The colors and the bar's labels are only tested. The colors get steadily brighter, up to white, and the top label is rounded up to four digits.
 
 **Only tested**
@@ -64,6 +69,7 @@ It lists each mode's share of the power and its input phase. Then it has a row f
 - A bar's top label is never under its brightest pixel, and the labels of a bottom axis don't run together.
 - A plane and the end of each gap are at the nearest picometer, even a hair to one side of a half. So a plane that's at the end of a gap on paper is there on the bench too.
 - The steep warning names the line that ray optics does, on generated benches of up to six elements, and the limit is tried from both sides at orders up to 100.
+- The warning of old pictures names just the right files in generated folders, and every one of them is kept.
 - The line that's refused in a generated file, the messages, the table, a power cut after a run, and the largest inputs. All 10,201 modes at once take about 16 seconds on four cores, and a usual bench about a tenth of a second.
 
 **Checked at run time**

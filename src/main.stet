@@ -3,6 +3,7 @@ import cli
 import io
 import system
 import ./bench { Bench }
+import ./leftovers
 import ./paraxial
 import ./pattern { Pattern }
 import ./picture { Picture }
@@ -35,7 +36,8 @@ claim before io.save(_, contents, _) {
   any Picture.ppm(_) returned file { file == contents }
 }
 
-claim never uses files except [io.read, io.is_same_file, io.make_folders, io.save]
+// Nothing is removed or renamed.
+claim never uses files except [io.read, io.list_names, io.is_same_file, io.make_folders, io.save]
 claim never uses io.save except [save]
 
 // The picture that belongs under a name. A plane's shows the beam that's at that plane.
@@ -75,6 +77,19 @@ fn save(picture: Picture, name: Str, options: Options) {
   io.save(file, picture.ppm())
 }
 
+fn print_warnings(setup: Bench, path: Trace, folder: Path) {
+  if paraxial.first_steep_line(setup, path) is some(line) {
+    io.print_error("beam-modes: line {line}: warning: the beam is too steep for paraxial optics")
+  }
+
+  // The pictures are saved by now, so a folder that can't be listed doesn't fail the run.
+  names = io.list_names(folder) catch _ { return }
+  old_pictures = leftovers.among(names, setup.layout.planes.size)
+  if not old_pictures.is_empty() {
+    io.print_error("beam-modes: warning: not from this bench: {old_pictures.join(", ")}")
+  }
+}
+
 fn run(options: Options) {
   // A run that succeeds has saved every picture.
   claim if succeeds {
@@ -100,9 +115,7 @@ fn run(options: Options) {
   }
 
   io.write_stdout(report.tables(setup, path))
-  if paraxial.first_steep_line(setup, path) is some(line) {
-    io.print_error("beam-modes: line {line}: warning: the beam is too steep for paraxial optics")
-  }
+  print_warnings(setup, path, options.folder.path())
 }
 
 fn report_error(exit_code: u8, message: Str) -> u8 {

@@ -1,4 +1,5 @@
 // These tests run the real main on a simulated machine.
+import file_details
 import math { pi }
 import server/scenarios { CommandResult, read_file, read_file_bytes, run_command, write_file }
 import ./diffraction { Complex, position, samples, spacing }
@@ -448,6 +449,7 @@ test "a run that's refused or fails prints its error alone" with scenarios {
   (last_line, exit_code) = each(("plane 11 mm", 1), ("gap 1e6 m", 1), ("plane 0 mm", 2))
   with_bench("{tight_focus}\n{last_line}", () => {
     write_file("out/plane-2.ppm/in-the-way", "")
+    write_file("out/plane-3.ppm", "old")
     outcome = run_command("bench out")
     expect outcome.exit_code == exit_code
     expect outcome.stderr.lines().size == 1 and not outcome.stderr.contains("warning")
@@ -586,5 +588,19 @@ test "whatever is in the folder, just the planes that this bench lacks are named
     outcome = run_command("bench out")
     expect outcome.exit_code == 0 and outcome.stderr == warnings
     for name in kept { expect read_file("out/{name}") == "old" }
+  })
+}
+
+test "a folder that can't be listed leaves out only the warning of old pictures" with scenarios {
+  with_bench(tight_focus, () => {
+    write_file("out/plane-2.ppm", "old")
+    scenarios.main_host().edit_disk(disk => {
+      with Fs, Disk, FileInfo, FileControl = edit disk { file_details.chmod("out", 0xc0) }
+    })
+
+    expect run_command("bench out") == CommandResult {
+      stdout: "{tight_focus_table}\n",
+      stderr: "beam-modes: line 3: {too_steep}\n",
+    }
   })
 }
