@@ -16,6 +16,7 @@
 7. A run that succeeds warns just when the beam is too steep or old pictures remain, and otherwise leaves standard error empty.
 8. A plane and the end of a gap that round to the same picometer are at the same place.
 9. Nothing in my folder is deleted.
+10. A mode starts with the phase that its line gives, sign and all.
 
 ## Other rules
 - Weights are relative: the mix is scaled to one watt. A weight can't be negative, and at least one has to be more than 0.

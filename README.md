@@ -68,6 +68,7 @@ It lists each mode's share of the power and its input phase. Then it has a row f
 - The side view keeps all of the light, and shows the beam in every column, even at a focus that's far thinner than a pixel. However crowded the lenses and planes are, their marks cover at most two of any eight columns.
 - A bar's top label is never under its brightest pixel, and the labels of a bottom axis don't run together.
 - A plane and the end of each gap are at the nearest picometer, even a hair to one side of a half. So a plane that's at the end of a gap on paper is there on the bench too.
+- A mode starts with the phase that its line gives, of either sign and in either unit, and an off-center spot swings the way that the sign says.
 - The steep warning names the line that ray optics does, on generated benches of up to six elements, and the limit is tried from both sides at orders up to 100.
 - The warning of old pictures names just the right files in generated folders, and every one of them is kept.
 - The line that's refused in a generated file, the messages, the table, a power cut after a run, and the largest inputs. All 10,201 modes at once take about 16 seconds on four cores, and a usual bench about a tenth of a second.

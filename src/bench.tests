@@ -125,6 +125,24 @@ test "an input phase is wrapped into one turn" {
   expect mode.phase.is_near(tau / 4, 1e-14)
 }
 
+// Up to a million either way, with three decimal places.
+type Thousandths = Int where -1_000_000_000 <= it <= 1_000_000_000
+
+test "a mode starts with the phase that its line gives, sign and all, in either unit" (
+  thousandths: Thousandths,
+  m: Order,
+  n: Order,
+) {
+  (unit, radians_per_unit) = each(("rad", 1.0), ("deg", tau / 360))
+  written = each(thousandths, -thousandths)
+  phase = parse("waist 1 mm\nmode {m} {n} weight 2 phase {written}e-3 {unit}").mix.modes[0].phase
+
+  // It points the same way as the angle that's written, and is within one turn.
+  radians = F64(written) / 1000 * radians_per_unit
+  expect phase.cos().is_near(radians.cos(), 1e-9) and phase.sin().is_near(radians.sin(), 1e-9)
+  expect 0 <= phase < tau
+}
+
 // A gap with up to 17 digits, as a script prints a float. It's digits times 10^(shift - 30) meters.
 type Digits = Int where 0 <= it < 100_000_000_000_000_000
 type Shift = Int where 0 <= it <= 13

@@ -604,3 +604,46 @@ test "a folder that can't be listed leaves out only the warning of old pictures"
     }
   })
 }
+
+test "a negative phase keeps its sign in the table" with scenarios {
+  text = """
+    waist 0.3 mm
+    mode 0 0 weight 1 phase 0 deg
+    mode 1 0 weight 0.6 phase {each("-1 rad", "-57.29578 deg")}
+    gap 200 mm
+    plane 200 mm
+    """
+  table_text = """
+           power   phase
+               %     deg
+    HG0,0  73.53    0.00
+    HG1,0  26.47  302.70
+
+                  z        w       Wx       Wy       R   Gouy  HG0,0  HG1,0
+                 mm       mm       mm       mm      mm    deg    deg    deg
+    input         0      0.3  0.34233      0.3    flat   0.00   0.00   0.00
+    gap 200 mm  200  0.32868  0.32605  0.32868  1198.2  24.11  24.11  48.23
+    plane 1     200  0.32868  0.32605  0.32868  1198.2  24.11  24.11  48.23
+    """
+  with_bench(text, () => {
+    expect run_command("bench out") == CommandResult { stdout: "{table_text}\n" }
+  })
+}
+
+// The model of diffraction takes its phases from the program's own reader, so it can't show this.
+test "the sign of a phase says which way a spot swings" with scenarios {
+  // At the focal plane HG1,0 has gained a quarter turn on HG0,0. If it started behind, the two are
+  // then more in step than not, and add up where x is positive.
+  (sign, side) = each(("-", 1.0), ("", -1.0))
+  phase = "{sign}{each("1 rad", "90 deg")}"
+  modes = "mode 0 0 weight 1 phase 0 deg\nmode 1 0 weight 0.6 phase {phase}"
+  with_bench("waist 1 mm\n{modes}\ngap 1 m\nlens 1 m\ngap 1 m\nplane 2 m", () => {
+    expect run_command("bench out").exit_code == 0
+    image = saved_image("out/plane-1.ppm")
+    [plot, bar_frame, _, _] = image.frames() else panic("there are two plots, each with a bar")
+    (across, up, bar) = (image.bottom_axis(plot), image.left_axis(plot), image.bar(bar_frame))
+    toward = bar.value(image.get(across.pixel(0.1 * side), up.pixel(0)))
+    away = bar.value(image.get(across.pixel(-0.1 * side), up.pixel(0)))
+    expect toward > 5 * away
+  })
+}
