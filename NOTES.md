@@ -1,10 +1,7 @@
 # Notes
 
 ## Open questions about the spec
-- **Is a mode's weight an amplitude or a power?** It's taken as an amplitude, so weights of 2 and 1 share the power 4 to 1.
-- **What's the wavelength?** The spec doesn't list one, but a beam can't be traced without it. A bench file may give it, and otherwise it's a helium-neon laser's 632.8 nm.
-- **Is the side view a slice or a projection?** It's a projection, as a beam looks in smoke. A slice through the axis would show nothing of a mode that's dark there.
-- **Should a bench file accept text from a word processor or a Windows shell?** It has to be UTF-8, with plain spaces and hyphens. UTF-16, a Latin-1 µ, a no-break space and a typeset minus are refused by line number, though the line may look right.
+There are none.
 
 ## Rules that must always hold
 1. Each mode's accumulated Gouy phase is (m + n + 1) times the beam's, and the beam's never jumps or starts again at a lens.
@@ -19,6 +16,10 @@
 10. A mode starts with the phase that its line gives, sign and all.
 
 ## Other rules
+- A weight is an amplitude, so weights of 2 and 1 share the power 4 to 1.
+- The wavelength is 632.8 nm if it's left out.
+- The side view is a projection, as a beam looks in smoke, and not a slice through the axis.
+- A bench file is UTF-8, with plain spaces and hyphens. UTF-16, a Latin-1 µ, a no-break space and a typeset minus are refused by line number.
 - Weights are relative: the mix is scaled to one watt. A weight can't be negative, and at least one has to be more than 0.
 - A line ends with LF, CR LF or a bare CR, and one file may mix them.
 - A mode, the waist or the wavelength that's given twice is refused.
