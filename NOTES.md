@@ -14,6 +14,11 @@ There are none.
 8. A plane and the end of a gap that round to the same picometer are at the same place.
 9. Nothing in my folder is deleted.
 10. A mode starts with the phase that its line gives, sign and all.
+11. A found plane's picture is the very one that I'd get by typing in its z.
+12. A row of the table of waists gives the least w, Wx and Wy that its beam has anywhere.
+13. A waist or a Gouy phase that's at the bench's end on paper is on the bench.
+14. A plane at a waist that doesn't exist or isn't reached, or at a Gouy phase that's negative or isn't reached, is refused by its line number before anything is drawn.
+15. A bench that ran before there was a table of waists gives the same first two tables, pictures and warnings.
 
 ## Other rules
 - A weight is an amplitude, so weights of 2 and 1 share the power 4 to 1.
@@ -23,12 +28,15 @@ There are none.
 - Weights are relative: the mix is scaled to one watt. A weight can't be negative, and at least one has to be more than 0.
 - A line ends with LF, CR LF or a bare CR, and one file may mix them.
 - A mode, the waist or the wavelength that's given twice is refused.
-- Only one problem is reported: the first unreadable line, or else the first negative gap, or else the gap that makes the bench too long, or else the first plane that's outside.
-- A plane's place, and the place where each gap ends, are rounded to the nearest picometer, with a half going up. Gaps are added up first, with all of their digits. Other lengths are rounded away from zero, to a picometer.
-- A gap or a plane that's negative as written is refused, however small. `-0` is 0.
-- To keep the numbers in range, a length as written, a whole bench or a beam radius of more than 1,000 km is refused by line number.
+- Only one problem is reported: the first unreadable line, or else the first negative gap, or else the gap that makes the bench too long, or else the first plane that's outside, or else a missing waist or mode, or else the first line where the beam is too wide, or else the first plane that can't be found.
+- A typed plane's place, the input waist's place, and the place where each gap ends, are rounded to the nearest picometer, with a half going up. Gaps are added up first, with all of their digits. Other lengths, and a waist's place that's negative, are rounded away from zero, to a picometer.
+- A place that the program works out is put at the nearer end of its stretch if it's within a nanometer of one, on either side, and is otherwise rounded to the nearest nanometer. That goes for `waist 0` too, and it comes before judging what's reached or `far`.
+- A gap, a plane or a plane's Gouy phase that's negative as written is refused, however small. `-0` is 0.
+- `plane waist -1` and `plane waist 1.5` are unreadable lines, and not planes that can't be found.
+- To keep the numbers in range, a length as written, a whole bench or a beam radius of more than 1,000 km is refused by line number. A beam that's already that wide at the input is refused by the `waist` line.
 - A gap may be 0, and a bench may have no elements or no planes.
 - A plane that's where a lens stands shows the beam just after the lens.
+- Only `plane waist N` is given an R of `flat` for being at a waist. Any other plane shows the R that's at its z, which is huge if that's a fraction of a nanometer from a waist.
 - Steepness is judged after each lens, even one that's last on the bench, or that the next lens undoes at the same place.
 - The field varies as exp(i(ωt − kz)), so a Gouy phase adds to a mode's input phase. The phase plot leaves out kz and the wavefront's curvature.
 - Gouy phases in the table aren't wrapped at 360°. Input phases are.
