@@ -26,7 +26,7 @@ These are in the folder, and have the names of planes that this bench doesn't ha
 ## The bench file
 
     wavelength 1064 nm                # optional, and 632.8 nm if it's left out
-    waist 0.3 mm                      # the 1/e² radius, at z = 0
+    waist 0.3 mm at 250 mm            # the 1/e² radius, and its place, which is 0 if it's left out
     mode 0 0 weight 1 phase 0 deg     # m (along x) and n (along y), each from 0 to 100
     mode 1 0 weight 0.6 phase 90 deg  # a weight is an amplitude; a phase is in deg or rad
     gap 150 mm                        # gaps and lenses, in the order that the beam meets them
@@ -35,6 +35,8 @@ These are in the folder, and have the names of planes that this bench doesn't ha
     plane 300 mm                      # a cross-section, this far from the start
 
 Lengths are in `nm`, `um`, `mm`, `cm` or `m`, with a space before the unit.
+
+The waist's place is where the input beam would have its waist, were no lens in its way. It may be negative or past the bench's end. The bench still starts at z = 0, where the modes have their given phases, and Gouy phases count from there.
 
 ## The table
 

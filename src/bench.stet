@@ -7,10 +7,10 @@ import ./refusal { Keyword, Missing, Problem, Refusal }
 
 const helium_neon: PositiveLength = 0.000_000_632_8
 
-// The beam has its waist at the start of the bench.
 pub data Bench {
   wavelength: PositiveLength,
   waist: PositiveLength,
+  waist_at: Length,  // Where the input beam would have its waist, were no lens in its way.
   waist_line: Int,
   mix: Mix,
   layout: Layout,
@@ -20,6 +20,7 @@ pub data Bench {
 type Draft {
   wavelength: PositiveLength? = none,
   waist: PositiveLength? = none,
+  waist_at: Length = 0,
   waist_line: Int? = none,
   modes: Map<(Order, Order), Mode> = Map(),
   elements: List<Element> = [],
@@ -40,7 +41,8 @@ pub fn parse(text: Str) -> Bench {
   layout = Layout(draft.elements, draft.planes)
   (some(waist), some(waist_line)) = (draft.waist, draft.waist_line) else fail Missing.waist
   mix = Mix.of(draft.modes.values()) else fail Missing.light
-  Bench { wavelength: draft.wavelength else helium_neon, waist, waist_line, mix, layout }
+  wavelength = draft.wavelength else helium_neon
+  Bench { wavelength, waist, waist_at: draft.waist_at, waist_line, mix, layout }
 }
 
 // A bare carriage return ends a line too, or a comment would run on over the next one.
@@ -53,7 +55,13 @@ fn Draft.add(edit self, line: Int, first_word: Str, arguments: [Str]) {
   match keyword {
     :wavelength => set_once(edit @wavelength, keyword, arguments)
     :waist => {
-      set_once(edit @waist, keyword, arguments)
+      if arguments is [_, _, "at", ..] {
+        set_once(edit @waist, keyword, arguments[..2])
+        @waist_at = read_place(keyword, arguments[3..])
+      } else {
+        set_once(edit @waist, keyword, arguments)
+      }
+
       @waist_line = line
     }
     :mode => {
@@ -67,7 +75,7 @@ fn Draft.add(edit self, line: Int, first_word: Str, arguments: [Str]) {
         FocalLength.of(read_length(keyword, arguments)) else fail Problem.zero_focal_length
       @elements.push(Element { line, part: :lens(focal_length) })
     }
-    :plane => @planes.push(Plane { line, at: read_place(arguments) })
+    :plane => @planes.push(Plane { line, at: read_place(keyword, arguments) })
   }
 }
 
@@ -82,8 +90,8 @@ fn read_length(keyword: Keyword, arguments: [Str]) -> Length {
   length.read(number, unit) catch e { fail Problem.bad_length(e) }
 }
 
-fn read_place(arguments: [Str]) -> Length {
-  [number, unit] = arguments else fail Problem.malformed(:plane)
+fn read_place(keyword: Keyword, arguments: [Str]) -> Length {
+  [number, unit] = arguments else fail Problem.malformed(keyword)
   length.read_place(number, unit) catch e { fail Problem.bad_length(e) }
 }
 

@@ -248,3 +248,31 @@ test "a wavelength, a waist and a focal length are rounded away from zero" (tiny
   expect bench.wavelength == bench.waist
   expect bench.layout.elements[0].part is :lens(focal_length) and focal_length == -bench.waist
 }
+
+test "the waist's place may be anywhere, and is 0 if it's left out" {
+  cases: List<(Str, Length)> = [
+    ("", 0),
+    ("at 250 mm", 0.25),
+    ("at -10 cm", -0.1),
+    ("at 0.30000000000000004 m", 0.3),
+    ("at -1e6 m", -1_000_000),
+  ]
+  (place, expected) = each(cases)
+  bench = parse("waist 0.3 mm {place}\nmode 0 0 weight 1 phase 0 deg")
+  expect bench.waist == 0.0003 and bench.waist_at == expected
+}
+
+test "a waist with a bad place is refused by its line" {
+  cases: List<(Str, Problem)> = [
+    ("1 mm at", :malformed(:waist)),
+    ("1 mm at 5", :malformed(:waist)),
+    ("1 mm on 5 mm", :malformed(:waist)),
+    ("1 mm at 5 mm at 6 mm", :malformed(:waist)),
+    ("1 mm at five mm", :bad_length(:not_a_number)),
+    ("1 mm at -2e6 m", :bad_length(:too_long)),
+    ("0 mm at 5 mm", :not_positive(:waist)),
+  ]
+  (arguments, problem) = each(cases)
+  expect parse("gap 1 m\nwaist {arguments}") fails Refusal(refusal)
+    and refusal == Refusal { line: 2, problem }
+}

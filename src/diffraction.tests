@@ -22,12 +22,17 @@ pub const spacing = 1e-5
 
 pub fn position(index: Int) -> F64 { F64(index - samples / 2) * spacing }
 
-// The textbook's Hermite-Gaussian of order 0 to 3 at its waist, with a power of 1.
-fn input_profile(order: Int, waist: F64) -> List<Complex> {
+// The textbook's Hermite-Gaussian of order 0 to 3 at the bench's start, with a power of 1. It has
+// no phase there but that of its wavefront.
+fn input_profile(order: Int, bench: Bench) -> List<Complex> {
+  (waist, wavelength, z) = (F64(bench.waist), F64(bench.wavelength), -F64(bench.waist_at))
+  rayleigh_range = pi * waist * waist / wavelength
+  radius = waist * (z / rayleigh_range).hypot(1)
+  curvature = z / (z * z + rayleigh_range.powi(2))
   profile = List.filled_by(samples, index => {
-    u = 2.0.sqrt() * position(index) / waist
+    u = 2.0.sqrt() * position(index) / radius
     polynomial = [1, 2 * u, 4 * u * u - 2, 8 * u * u * u - 12 * u][order]
-    Complex { re: polynomial * (-u * u / 2).exp(), im: 0 }
+    turn(-pi * position(index).powi(2) * curvature / wavelength) * polynomial * (-u * u / 2).exp()
   })
 
   norm = profile.sum(value => value.power() * spacing).sqrt()
@@ -55,7 +60,7 @@ fn through_lens(profile: [Complex], wavelength: F64, focal_length: F64) -> List<
 
 // The grid is only fine enough for gaps of about 100 mm or more, so `at` can't be just past a lens.
 fn profile_at(bench: Bench, order: Int, at: Meters) -> List<Complex> {
-  var profile = input_profile(order, F64(bench.waist)), left = at
+  var profile = input_profile(order, bench), left = at
   for element in bench.layout.elements {
     if left < 0 { break }
     match element.part {

@@ -4,7 +4,10 @@ import ./diffraction { position, samples }
 import ./tracing { Trace }
 
 test "the field's size and phase are what the Huygens-Fresnel integral gives" {
-  setup = bench.parse("{diffraction.mix_text}\n{each(diffraction.layouts)}")
+  expect_diffracted_field(bench.parse("{diffraction.mix_text}\n{each(diffraction.layouts)}"))
+}
+
+fn expect_diffracted_field(setup: bench.Bench) {
   beam = Trace(setup).beam_at(setup.layout.length)
   radius = beam.wavefront_radius() else panic("these benches don't end at a waist")
   pattern = Pattern(setup.mix, beam)
@@ -65,4 +68,10 @@ test "a mode with no weight changes nothing, not even the zoom" {
   (without, with_dark) = (bench.parse(text), bench.parse("{text}\nmode 9 50 weight 0 phase 1 rad"))
   beam = Trace(without).input
   expect Pattern(with_dark.mix, beam) == Pattern(without.mix, beam)
+}
+
+test "a beam that arrives converging or spreading has its given phases at the start" {
+  modes = diffraction.mix_text.replace("0.25 mm", "0.25 mm at {each(200, -100)} mm")
+  setup = bench.parse("{modes}\n{each("", "gap 300 mm", "gap 100 mm\nlens 150 mm\ngap 150 mm")}")
+  expect_diffracted_field(setup)
 }

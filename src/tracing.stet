@@ -40,14 +40,25 @@ pub type Trace { pub readonly input: Beam, pub readonly stops: List<Stop> }
   }
 
 pub fn Trace.new(bench: Bench) -> Trace {
-  // The beam starts at the bench's waist, and meets every element once, in order.
+  // The beam starts as far from its waist as the bench says, and meets every element once, in
+  // order.
   claim if succeeds {
-    identical(result.input, Beam.at_waist(F64(bench.wavelength), F64(bench.waist)))
+    identical(result.input, Beam {
+      ..Beam.at_waist(F64(bench.wavelength), F64(bench.waist)),
+      past_waist: F64(-bench.waist_at),
+    })
       and result.stops.map(stop => stop.part) == bench.layout.elements.map(element => element.part)
       and result.stops.map(stop => stop.line) == bench.layout.elements.map(element => element.line)
   }
 
-  input = Beam.at_waist(F64(bench.wavelength), F64(bench.waist))
+  at_waist = Beam.at_waist(F64(bench.wavelength), F64(bench.waist))
+  input = Beam { ..at_waist, past_waist: F64(-bench.waist_at) }
+
+  // The waist itself is never too wide, though rounding can put its radius a hair over.
+  if bench.waist_at != 0 and input.radius() > F64(longest) {
+    fail Refusal { line: bench.waist_line, problem: :beam_too_wide }
+  }
+
   var stops = List<Stop>(), beam = input, at: Meters = 0
   for element in bench.layout.elements {
     invariant is_unbroken(input, stops)

@@ -28,9 +28,19 @@ test "a beam that runs away is refused where it does" {
   expect trace_of(runaway) fails Refusal { line: 7, problem: :beam_too_wide }
 }
 
+test "a beam that arrives too wide is refused by the waist's line" {
+  text = "mode 0 0 weight 1 phase 0 deg\nwaist 1 nm at {each("10000", "-10000")} m\ngap 10000 m"
+  expect Trace(bench_file.parse(text)) fails Refusal { line: 2, problem: :beam_too_wide }
+}
+
+test "the widest waist isn't too wide" (wavelength: PositiveLength) {
+  expect Trace(Bench { ..bench_of(""), wavelength, waist: longest }).stops.is_empty()
+}
+
 test "on any bench the numbers stay finite, and the Gouy phase never goes back" (
   wavelength: PositiveLength,
   waist: PositiveLength,
+  waist_at: Length,
   pairs: List<(FocalLength, Length)>,
 ) {
   var elements = List<Element>()
@@ -43,6 +53,7 @@ test "on any bench the numbers stay finite, and the Gouy phase never goes back" 
     ..bench_of(""),
     wavelength,
     waist,
+    waist_at: each(0, waist_at),
     layout: Layout(elements, []),
   }) catch Refusal { problem: :bench_too_long | :beam_too_wide, .. } {
     return
@@ -61,8 +72,9 @@ type Centimeters = Int where 0 <= it <= 60
 type Step = gap(Centimeters) | converge(Centimeters) | diverge(Centimeters)
 type Steps = List<Step> where it.size <= 8
 
-// A complex ray. It starts at a height of 1 and a slope of i over the Rayleigh range, and its
-// height then has the beam's radius in waists as its size, and the Gouy phase as its angle.
+// A complex ray. At the input's waist it has a height of 1 and a slope of i over the Rayleigh
+// range. Its height has the beam's radius in waists as its size, and turns as far as the Gouy phase
+// does.
 type Ray { height: (F64, F64), slope: (F64, F64), angle: F64 = 0 }
 
 fn Ray.travel(edit self, meters: F64) {
@@ -80,10 +92,14 @@ fn Ray.bend(edit self, focal_length: F64) {
 test "at every centimeter of any bench, the beam is the one that ray optics gives" (steps: Steps) {
   (nanometers, waist) = each((405.0, 2e-3), (1064.0, 3e-4), (10600.0, 5e-5))
   rayleigh_range = pi * waist * waist / (nanometers * 1e-9)
-  var text = "wavelength {nanometers} nm\nwaist {waist} m\nmode 0 0 weight 1 phase 0 deg\n"
+  waist_at = each(0.0, 0.25, -0.1)
+  var text = "wavelength {nanometers} nm\nwaist {waist} m at {waist_at} m\n"
+  text.add("mode 0 0 weight 1 phase 0 deg\n")
 
   // The ray at each centimeter, after any lenses that stand there.
-  var rays: List<Ray> = [Ray { height: (1, 0), slope: (0, 1 / rayleigh_range) }]
+  var rays: List<Ray> = [
+    Ray { height: (1, -waist_at / rayleigh_range), slope: (0, 1 / rayleigh_range) },
+  ]
   for step in steps {
     match step {
       :gap(centimeters) => {
