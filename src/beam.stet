@@ -34,6 +34,11 @@ pub fn Beam.after_lens(self, focal_length: F64) -> Beam {
 // Where the fundamental mode's intensity falls to 1/e^2 of its peak.
 pub fn Beam.radius(self) -> F64 { @past_waist.hypot(@rayleigh_range) * @divergence() }
 
+// The same beam at its waist, whether that's ahead or behind.
+pub fn Beam.moved_to_waist(self) -> Beam {
+  Beam { ..self, past_waist: 0, gouy: @gouy - @past_waist.atan2(@rayleigh_range) }
+}
+
 // The angle at which the fundamental mode spreads, far from its waist w0: wavelength / (pi w0).
 pub fn Beam.divergence(self) -> F64 { (@wavelength / (pi * @rayleigh_range)).sqrt() }
 

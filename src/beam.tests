@@ -35,3 +35,8 @@ test "a waist that's reached through lenses is flat too" {
   focused = Beam.at_waist(632.8e-9, 1e-3).after_gap(0.05).after_lens(0.05).after_gap(0.05)
   expect focused.wavefront_radius() is none
 }
+
+test "a beam can be followed to its waist, ahead or behind" {
+  waist = laser.after_gap(each(2.0, -30.0)).moved_to_waist()
+  expect waist.radius().is_near(1e-3, 1e-15) and waist.gouy.is_near(0, 1e-15)
+}

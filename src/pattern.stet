@@ -22,6 +22,12 @@ pub fn Amplitude.phase(self) -> F64 { @im.atan2(@re) }
 // The real part of one amplitude times the other's conjugate.
 fn Amplitude.dot(self, other: Amplitude) -> F64 { @re * other.re + @im * other.im }
 
+fn Amplitude.conjugate(self) -> Amplitude { Amplitude { re: @re, im: -@im } }
+
+fn Amplitude.times(self, other: Amplitude) -> Amplitude {
+  Amplitude { re: @re * other.re - @im * other.im, im: @re * other.im + @im * other.re }
+}
+
 type Term { m: Order, n: Order, amplitude: Amplitude }
 
 pub type Pattern {
@@ -82,6 +88,44 @@ pub fn Pattern.half_width(self) -> F64 {
   }
 
   2 * (mean_square - mean * mean).sqrt() * @unit
+}
+
+// How a mix's width along x changes as it travels. Its variance, in a pattern's units, is `steady`
+// plus the real part of `swing`, which turns twice as fast as the beam's Gouy phase.
+pub type Spread { steady: F64, swing: Amplitude }
+
+// The pattern has to be the one at the input. The sums are those of `half_width`, with their
+// phases.
+pub fn Spread.new(input: Pattern) -> Spread {
+  by_orders = Map.of(input.terms, term => ((Int(term.m), Int(term.n)), term.amplitude))
+  var mean_square = 0.0, one_apart = dark, two_apart = dark
+  for term in input.terms {
+    m = F64(term.m)
+    one_up = by_orders.get((term.m + 1, term.n)) else dark
+    two_up = by_orders.get((term.m + 2, term.n)) else dark
+    mean_square += term.amplitude.power() * (m + 0.5)
+    one_apart += term.amplitude.conjugate() * one_up * (m + 1).sqrt()
+    two_apart += term.amplitude.conjugate() * two_up * ((m + 1) * (m + 2)).sqrt()
+  }
+
+  Spread { steady: mean_square - one_apart.power(), swing: two_apart - one_apart * one_apart }
+}
+
+// The least half-width that a mix has in free space, and how far ahead it has it, in meters.
+pub data Narrowest { offset: F64, half_width: F64 }
+
+pub fn Spread.narrowest(self, beam: Beam) -> Narrowest {
+  waist = beam.moved_to_waist()
+  swing = @swing * Amplitude.turned(2 * waist.gouy)
+
+  // At t Rayleigh ranges past the waist, and in the units there, the variance is the parabola
+  // (steady + swing.re) - 2 swing.im t + (steady - swing.re) t^2.
+  ranges = swing.im / (@steady - swing.re)
+  variance = @steady + swing.re - swing.im * ranges
+  Narrowest {
+    offset: ranges * beam.rayleigh_range - beam.past_waist,
+    half_width: 2 * variance.sqrt() * (waist.radius() / 2.0.sqrt()),
+  }
 }
 
 // The field along one line of constant y, as an amplitude for each Hermite function of x.

@@ -1,6 +1,7 @@
 import math { pi }
 import ./bench
 import ./diffraction { position, samples }
+import ./length
 import ./tracing { Trace }
 
 test "the field's size and phase are what the Huygens-Fresnel integral gives" {
@@ -74,4 +75,60 @@ test "a beam that arrives converging or spreading has its given phases at the st
   modes = diffraction.mix_text.replace("0.25 mm", "0.25 mm at {each(200, -100)} mm")
   setup = bench.parse("{modes}\n{each("", "gap 300 mm", "gap 100 mm\nlens 150 mm\ngap 150 mm")}")
   expect_diffracted_field(setup)
+}
+
+// Few orders, so that modes are often one or two apart and interfere.
+type LowOrder = Int where 0 <= it <= 4
+type Tenths = Int where 0 <= it <= 10
+type Degrees = Int where 0 <= it < 360
+type Modes = List<(LowOrder, LowOrder, Tenths, Degrees)> where it.size <= 12
+
+fn mix_of(modes: Modes, lowest: Order) -> Mix {
+  var by_orders = Map.of_pairs([((0, 0), Mode { m: lowest, n: 0, weight: 0.5, phase: 0 })])
+  for (m, n, tenths, degrees) in modes {
+    if m == 0 and n == 0 { continue }
+    by_orders[(m, n)] = Mode {
+      m: lowest + m,
+      n,
+      weight: F64(tenths) / 10,
+      phase: F64(degrees).to_radians(),
+    }
+  }
+
+  Mix.of(by_orders.values()) else panic("the first mode has weight")
+}
+
+test "any mix is as narrow as is said, where it's said to be, and narrower nowhere" (modes: Modes) {
+  mix = mix_of(modes, each(0, 96))
+  input = Beam { ..Beam.at_waist(1e-6, 3e-4), past_waist: each(0.0, -0.25) }
+  beam = each(input, input.after_gap(0.15).after_lens(0.1), input.after_gap(2).after_lens(-0.3))
+  narrowest = Spread(Pattern(mix, input)).narrowest(beam)
+  (there, least) = (beam.after_gap(narrowest.offset), narrowest.half_width)
+  expect Pattern(mix, there).half_width().is_near(least, least * 1e-11)
+
+  for ranges in [1e-4, 0.01, 0.3, 1, 5, 1000] {
+    ahead = Pattern(mix, there.after_gap(ranges * beam.rayleigh_range)).half_width()
+    behind = Pattern(mix, there.after_gap(-ranges * beam.rayleigh_range)).half_width()
+    expect ahead > least and ahead.is_near(behind, ahead * 1e-9)
+  }
+}
+
+test "a pure mode is narrowest exactly at the waist" (m: Order, n: Order) {
+  mix = bench.parse("waist 1 mm\nmode {m} {n} weight 1 phase 40 deg").mix
+  input = Beam.at_waist(1e-6, 1)
+  beam = input.after_gap(3).after_lens(1e5)
+  expect Spread(Pattern(mix, input)).narrowest(beam).offset == -beam.past_waist
+}
+
+test "the Huygens-Fresnel integral's light is narrowest where the mix is said to be" {
+  setup = bench.parse("{diffraction.mix_text}\ngap 100 mm\nlens 200 mm\ngap 400 mm")
+  path = Trace(setup)
+  narrowest = Spread(Pattern(setup.mix, path.input)).narrowest(path.beam_at(0.1))
+  [before, there, after] = [-0.01, 0, 0.01].map(step => {
+    at = length.read("{0.1 + narrowest.offset + step}", "m")
+    diffraction.half_width(diffraction.projections(diffraction.field_at(setup, at)).0)
+  }) else panic("there are three")
+
+  expect there.is_near(narrowest.half_width, 1e-10)
+  expect before > there and before.is_near(after, 1e-10)
 }
