@@ -5,7 +5,7 @@ Shows what a mix of Hermite–Gaussian laser modes looks like after a row of gap
     stet build
     tmp/main examples/relay.bench tmp/pictures
 
-That saves these in the folder, and prints a table of widths and phases.
+That saves these in the folder, and prints tables of widths, phases and waists.
 - `side.ppm` is the intensity along the bench, seen from the side (y) and from above (x), on one logarithmic scale. Lenses are blue lines, and marked planes are green dashes. A pixel is the mean over its height, at the middle of its column, so a focus that's smaller than a pixel looks dimmer than it is, or is missed. Mark a plane there to see it.
 - `plane-1.ppm`, `plane-2.ppm` and so on are the cross-sections, in the file's order. Each has the intensity on a linear scale, and the phase beside it. Each is zoomed to fit its own beam, so compare sizes by the axes.
 
@@ -38,9 +38,9 @@ Lengths are in `nm`, `um`, `mm`, `cm` or `m`, with a space before the unit.
 
 The waist's place is where the input beam would have its waist, were no lens in its way. It may be negative or past the bench's end. The bench still starts at z = 0, where the modes have their given phases, and Gouy phases count from there.
 
-## The table
+## The tables
 
-It lists each mode's share of the power and its input phase. Then it has a row for the input, the end of each element, and each plane.
+The first lists each mode's share of the power and its input phase. The second has a row for the input, the end of each element, and each plane.
 
 | Column | Meaning |
 |-|-|
@@ -50,6 +50,17 @@ It lists each mode's share of the power and its input phase. Then it has a row f
 | R | The wavefront's radius, which is negative where the beam converges |
 | Gouy | The beam's Gouy phase since the input |
 | HGm,n | That mode's Gouy phase since the input, without its input phase |
+
+The third has a row for each stretch, which runs from the start or a lens to the next lens or the bench's end, with both ends included. `waist 0` is the first, and `waist N` is the one after the Nth lens. A row describes that stretch's beam as if it ran on forever both ways.
+
+| Column | Meaning |
+|-|-|
+| reached | Whether z is in the stretch |
+| z, w0, zR | The fundamental mode's waist place, waist radius and Rayleigh range |
+| zx, Wx | Where the mixed pattern's Wx is least, which needn't be at z, and that least value |
+| zy, Wy | The same for Wy |
+
+Places count from the bench's start, and one that's more than 1,000 km from it is `far`. A place that the program works out is rounded to the nearest nanometer, or put at an end of its stretch if it's within a nanometer of one.
 
 ## How it's checked
 

@@ -11,10 +11,11 @@ import ./refusal
 import ./report
 import ./section
 import ./side_view
+import ./stretch
 import ./tracing { Trace }
 
 // Traces a mix of laser modes through the gaps and lenses in a bench file, saves pictures of it,
-// and prints its widths and phases.
+// and prints its widths, phases and waists.
 data Options {
   bench: cli.File,   // the bench file
   folder: cli.File,  // where to save the pictures
@@ -103,6 +104,7 @@ fn run(options: Options) {
 
   setup = bench.parse(io.read(options.bench.path()).utf8_lossy())
   path = Trace(setup)
+  stretches = stretch.along(setup, path)
 
   io.make_folders(options.folder.path())
   save(side_view.draw(setup, path), "side.ppm", options)
@@ -114,7 +116,7 @@ fn run(options: Options) {
     save(section.draw(Pattern(setup.mix, beam), title), "plane-{index + 1}.ppm", options)
   }
 
-  io.write_stdout(report.tables(setup, path))
+  io.write_stdout(report.tables(setup, path, stretches))
   print_warnings(setup, path, options.folder.path())
 }
 

@@ -29,10 +29,21 @@ const focus_table = """
   lens 200 mm  100   0.50162  0.59265   0.50162  -202.61    4.61    4.61    9.21
   plane 1      300  0.080571  0.07024  0.080571      400   90.00   90.00  180.00
   gap 400 mm   500    0.5144  0.60092    0.5144   207.64  166.41  166.41  332.82
+
+           reached           z       w0      zR          zx        Wx          zy       Wy
+                            mm       mm      mm          mm        mm          mm       mm
+  waist 0      yes           0      0.5  1241.1           0   0.59161           0      0.5
+  waist 1      yes  297.420099  0.08031   32.02  298.595341  0.070116  297.420099  0.08031
   """
 
 fn with_bench(text: Str, scene: fn()) {
   scenarios.run(main, autostart: false, files: [("bench", text)], scene)
+}
+
+// The rows of the table with this index, without its two lines of headings.
+fn table_rows(printed: Str, index: Int) -> List<Str> {
+  table_text = printed.split_text("\n\n").get(index) else panic("there are three tables")
+  copy table_text.lines()[2..]
 }
 
 test "the table has a row for the input, each element and each plane" with scenarios {
@@ -55,7 +66,7 @@ test "Gouy phases are shown unwrapped, and a mode's is (m + n + 1) times the bea
     """
   with_bench(text, () => {
     printed = run_command("bench out").stdout
-    row = printed.lines().last() else panic("there's a table")
+    row = table_rows(printed, 1).last() else panic("there's a table")
     expect row.starts_with("plane 1") and row.ends_with("  450.00  1350.00  3600.00")
     expect saved_image("out/plane-1.ppm").title()
       == "plane 1, z = 10000 mm, w = 1 mm, Gouy phase 450.00 deg"
@@ -356,6 +367,11 @@ const tight_focus_table = """
   lens 5 mm   0           5           5           5    -5    0.00    0.00
   plane 1     5  0.00020143  0.00020143  0.00020143     5   90.00   90.00
   gap 10 mm  10           5           5           5     5  180.00  180.00
+
+           reached   z          w0          zR  zx          Wx  zy          Wy
+                    mm          mm          mm  mm          mm  mm          mm
+  waist 0      yes   0           5  1.2411e+05   0           5   0           5
+  waist 1      yes   5  0.00020143  0.00020143   5  0.00020143   5  0.00020143
   """
 
 test "a spot that's smaller than the wavelength comes with a warning" with scenarios {
@@ -390,6 +406,11 @@ test "a high order makes the input too steep, and the waist's line is named once
     gap 5 mm    5  0.10121  0.10121   0.45936   5.0493   84.33   84.33   4216.48
     lens 1 mm   5  0.10121  0.10121   0.45936   -1.247   84.33   84.33   4216.48
     gap 2 mm    7  0.06125  0.06125     0.278  0.75503  260.60  260.60  13030.17
+
+             reached         z        w0        zR        zx        Wx        zy        Wy
+                            mm        mm        mm        mm        mm        mm        mm
+    waist 0      yes         0      0.01   0.49646         0      0.01         0  0.045387
+    waist 1      yes  6.246207  0.002481  0.030558  6.246207  0.002481  6.246207   0.01126
     """
   with_bench(text, () => {
     expect run_command("bench out")
@@ -470,21 +491,25 @@ const plain_mode_table = """
   """
 
 test "a plane at the sum that a script printed is on the bench" with scenarios {
-  beam_table = """
+  tables = """
                   z       w      Wx      Wy           R  Gouy  HG0,0
                  mm      mm      mm      mm          mm   deg    deg
     input         0       1       1       1        flat  0.00   0.00
     gap 100 mm  100  1.0002  1.0002  1.0002  2.4657e+05  1.15   1.15
     gap 200 mm  300  1.0018  1.0018  1.0018       82457  3.46   3.46
     plane 1     300  1.0018  1.0018  1.0018       82457  3.46   3.46
+
+             reached   z  w0      zR  zx  Wx  zy  Wy
+                      mm  mm      mm  mm  mm  mm  mm
+    waist 0      yes   0   1  4964.6   0   1   0   1
     """
   expect_outcome("gap 0.1 m\ngap 0.2 m\nplane 0.30000000000000004 m", CommandResult {
-    stdout: "{plain_mode_table}\n\n{beam_table}\n",
+    stdout: "{plain_mode_table}\n\n{tables}\n",
   })
 }
 
 test "a plane is after a lens that a script's gaps put a hair past it" with scenarios {
-  beam_table = """
+  tables = """
                                     z        w       Wx       Wy           R  Gouy  HG0,0
                                    mm       mm       mm       mm          mm   deg    deg
     input                           0        1        1        1        flat  0.00   0.00
@@ -494,10 +519,15 @@ test "a plane is after a lens that a script's gaps put a hair past it" with scen
     lens 100 mm                   100   1.0002   1.0002   1.0002     -100.04  1.15   1.15
     plane 1                       100   1.0002   1.0002   1.0002     -100.04  1.15   1.15
     gap 10 mm                     110  0.90023  0.90023  0.90023     -90.045  1.28   1.28
+
+             reached    z        w0      zR   zx        Wx   zy        Wy
+                       mm        mm      mm   mm        mm   mm        mm
+    waist 0      yes    0         1  4964.6    0         1    0         1
+    waist 1       no  200  0.020143  2.0143  200  0.020143  200  0.020143
     """
   expect_outcome(
     "{"gap 33.333333333333336 mm\n".repeat(3)}lens 100 mm\ngap 10 mm\nplane 100 mm",
-    CommandResult { stdout: "{plain_mode_table}\n\n{beam_table}\n" },
+    CommandResult { stdout: "{plain_mode_table}\n\n{tables}\n" },
   )
 }
 
@@ -519,19 +549,23 @@ const not_from_this_bench = "beam-modes: warning: not from this bench:"
 
 test "pictures from an earlier bench are named, and kept" with scenarios {
   text = "waist 0.5 mm\nmode 0 0 weight 1 phase 0 deg\ngap 1 m\nplane 500 mm"
-  beam_table = """
+  tables = """
                     z        w       Wx       Wy       R   Gouy  HG0,0
                    mm       mm       mm       mm      mm    deg    deg
     input           0      0.5      0.5      0.5    flat   0.00   0.00
     plane 1       500  0.53905  0.53905  0.53905  3580.9  21.94  21.94
     gap 1000 mm  1000   0.6421   0.6421   0.6421  2540.4  38.86  38.86
+
+             reached   z   w0      zR  zx   Wx  zy   Wy
+                      mm   mm      mm  mm   mm  mm   mm
+    waist 0      yes   0  0.5  1241.1   0  0.5   0  0.5
     """
   others = ["plane-10.ppm", "plane-2.ppm", "plane-02.ppm", "plane-0.ppm", "notes.txt"]
   with_bench(text, () => {
     write_file("out/plane-1.ppm", "old")
     for name in others { write_file("out/{name}", "old") }
     expect run_command("bench out") == CommandResult {
-      stdout: "{plain_mode_table}\n\n{beam_table}\n",
+      stdout: "{plain_mode_table}\n\n{tables}\n",
       stderr: "{not_from_this_bench} plane-2.ppm, plane-10.ppm\n",
     }
 
@@ -609,7 +643,7 @@ test "a negative phase keeps its sign in the table" with scenarios {
   text = """
     waist 0.3 mm
     mode 0 0 weight 1 phase 0 deg
-    mode 1 0 weight 0.6 phase {each("-1 rad", "-57.29578 deg")}
+    mode 1 0 weight 0.6 phase {each("-1 rad", "-57.295779513 deg")}
     gap 200 mm
     plane 200 mm
     """
@@ -624,6 +658,10 @@ test "a negative phase keeps its sign in the table" with scenarios {
     input         0      0.3  0.34233      0.3    flat   0.00   0.00   0.00
     gap 200 mm  200  0.32868  0.32605  0.32868  1198.2  24.11  24.11  48.23
     plane 1     200  0.32868  0.32605  0.32868  1198.2  24.11  24.11  48.23
+
+             reached   z   w0      zR        zx       Wx  zy   Wy
+                      mm   mm      mm        mm       mm  mm   mm
+    waist 0      yes   0  0.3  446.81  161.6903  0.32506   0  0.3
     """
   with_bench(text, () => {
     expect run_command("bench out") == CommandResult { stdout: "{table_text}\n" }
@@ -645,5 +683,56 @@ test "the sign of a phase says which way a spot swings" with scenarios {
     toward = bar.value(image.get(across.pixel(0.1 * side), up.pixel(0)))
     away = bar.value(image.get(across.pixel(-0.1 * side), up.pixel(0)))
     expect toward > 5 * away
+  })
+}
+
+fn expect_tables(text: Str, tables: Str) {
+  with_bench(text, () => {
+    expect run_command("bench out") == CommandResult { stdout: "{tables}\n" }
+  })
+}
+
+test "a waist that's more than 1,000 km away is far" with scenarios {
+  text = """
+    waist 1 m
+    mode 0 0 weight 1 phase 0 deg
+    gap 100000 m
+    lens 1000000 m
+    """
+  expect_tables(text, """
+            power  phase
+                %    deg
+    HG0,0  100.00   0.00
+
+                                z       w      Wx      Wy            R  Gouy  HG0,0
+                               mm      mm      mm      mm           mm   deg    deg
+    input                       0    1000    1000    1000         flat  0.00   0.00
+    gap 100000000 mm    100000000  1000.2  1000.2  1000.2   2.4657e+11  1.15   1.15
+    lens 1000000000 mm  100000000  1000.2  1000.2  1000.2  -1.0041e+09  1.15   1.15
+
+             reached    z     w0          zR   zx     Wx   zy     Wy
+                       mm     mm          mm   mm     mm   mm     mm
+    waist 0      yes    0   1000  4.9646e+09    0   1000    0   1000
+    waist 1       no  far  198.2  1.9502e+08  far  198.2  far  198.2
+    """)
+}
+
+fn number_in(cell: Str) -> F64 { cell.to_float() else panic("it's a number") }
+
+test "a waist's row has the least widths that the table shows along its stretch" with scenarios {
+  modes = diffraction.mix_text.replace("0.25 mm", "0.25 mm at 200 mm")
+  bench_text = "{modes}\ngap 100 mm\nlens 150 mm\n{"gap 1 mm\n".repeat(300)}"
+  with_bench(bench_text, () => {
+    printed = run_command("bench out").stdout
+    waist = table_rows(printed, 2)[1].words().list()
+    rows = table_rows(printed, 1)[2..].map(row => row.words().list())
+
+    // The columns of w, Wx and Wy, and those of their places and least values in the waist's row.
+    for (column, place_column, least_column) in [(4, 3, 4), (5, 6, 7), (6, 8, 9)] {
+      (place, least) = (number_in(waist[place_column]), number_in(waist[least_column]))
+      narrowest = rows.min_by(row => number_in(row[column])) else panic("there are rows")
+      expect least <= number_in(narrowest[column]) < least * 1.0002
+      expect number_in(narrowest[3]).is_near(place, 1)
+    }
   })
 }

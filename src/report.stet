@@ -1,18 +1,20 @@
-// The table of widths and phases.
+// The tables of modes, of widths and phases, and of waists.
 import printf
 import unicode { Align }
 import ./beam { Beam }
 import ./bench { Bench }
 import ./layout { Part }
-import ./length { Meters, in_millimeters }
+import ./length { Length, Meters, in_millimeters }
 import ./mix { Mix }
-import ./pattern { Pattern }
+import ./pattern { Pattern, Spread }
+import ./stretch { Stretch }
 import ./tracing { Trace }
 
 type Row { name: Text, at: Meters, beam: Beam }
 
-pub fn tables(bench: Bench, path: Trace) -> Text {
-  "{mode_table(bench.mix)}\n{beam_table(bench, path)}"
+pub fn tables(bench: Bench, path: Trace, stretches: [Stretch]) -> Text {
+  waists = waist_table(Pattern(bench.mix, path.input), stretches)
+  "{mode_table(bench.mix)}\n{beam_table(bench, path)}\n{waists}"
 }
 
 pub fn plane_title(number: Int, at: Meters, beam: Beam) -> Text {
@@ -78,12 +80,41 @@ fn describe(part: Part) -> Text {
   }
 }
 
+fn waist_table(input: Pattern, stretches: [Stretch]) -> Text {
+  spreads = [Spread(input), Spread(input.transposed())]
+  var lines: List<List<Text>> = [
+    ["", "reached", "z", "w0", "zR", "zx", "Wx", "zy", "Wy"],
+    ["", "", "mm", "mm", "mm", "mm", "mm", "mm", "mm"],
+  ]
+  for number, stretch in stretches {
+    at = stretch.waist_place()
+    var cells: List<Text> = [
+      "waist {number}",
+      if stretch.has(at) { "yes" } else { "no" },
+      place(at),
+      millimeters(stretch.beam.moved_to_waist().radius()),
+      millimeters(stretch.beam.rayleigh_range),
+    ]
+    for spread in spreads {
+      narrowest = spread.narrowest(stretch.beam)
+      cells.push(place(stretch.place(narrowest.offset)))
+      cells.push(millimeters(narrowest.half_width))
+    }
+
+    lines.push(cells)
+  }
+
+  format_columns(lines)
+}
+
 // The first column has names, and the rest have numbers.
 fn format_columns(lines: [List<Text>]) -> Text {
   alignments =
     List.filled_by(lines[0].size, column => if column == 0 { Align.left } else { Align.right })
   unicode.format_table(lines, alignments)
 }
+
+fn place(at: Length?) -> Text { at.map(meters => in_millimeters(meters)) else "far" }
 
 fn millimeters(meters: F64) -> Text { printf.format_double(meters * 1000, 'g', 5) }
 

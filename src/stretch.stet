@@ -65,7 +65,7 @@ pub fn along(bench: Bench, path: Trace) -> List<Stretch> {
   stretches
 }
 
-pub fn Stretch.has(self, at: Meters) -> Bool { @start <= at <= @end }
+pub fn Stretch.has(self, place: Length?) -> Bool { place is some(at) and @start <= at <= @end }
 
 // The rounded place that's this many meters past the stretch's start, or none if that's more than
 // 1,000 km from the bench's start.

@@ -27,4 +27,5 @@ awk 'BEGIN {
 "$PROGRAM" long.bench long > table
 expect_whole_ppm long/side.ppm
 expect_whole_ppm long/plane-1.ppm
-tail -n 1 table | grep -q '^plane 1 .* 5999940\.00$'
+grep -B 1 '^$' table | tail -n 2 | grep -q '^plane 1 .* 5999940\.00$'
+tail -n 1 table | grep -Eq '^waist 99999 +yes +9999900 +1 +4964.6 +9999900 +1 +9999900 +1$'
