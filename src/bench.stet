@@ -1,6 +1,6 @@
 // Reads a bench file.
 import math { tau }
-import ./layout { Element, FocalLength, Layout, Plane }
+import ./layout { Element, FocalLength, Layout, Plane, Target }
 import ./length { Length, PositiveLength, Ruler }
 import ./mix { Mix, Mode, Order, Weight }
 import ./refusal { Keyword, Missing, Problem, Refusal }
@@ -75,7 +75,7 @@ fn Draft.add(edit self, line: Int, first_word: Str, arguments: [Str]) {
         FocalLength.of(read_length(keyword, arguments)) else fail Problem.zero_focal_length
       @elements.push(Element { line, part: :lens(focal_length) })
     }
-    :plane => @planes.push(Plane { line, at: read_place(keyword, arguments) })
+    :plane => @planes.push(Plane { line, target: read_target(arguments) })
   }
 }
 
@@ -93,6 +93,28 @@ fn read_length(keyword: Keyword, arguments: [Str]) -> Length {
 fn read_place(keyword: Keyword, arguments: [Str]) -> Length {
   [number, unit] = arguments else fail Problem.malformed(keyword)
   length.read_place(number, unit) catch e { fail Problem.bad_length(e) }
+}
+
+fn read_target(arguments: [Str]) -> Target {
+  match arguments {
+    ["waist", ..] => :waist(read_waist_number(arguments[1..]) else fail Problem.bad_waist_number)
+    else => :place(read_place(:plane, arguments))
+  }
+}
+
+fn read_waist_number(arguments: [Str]) -> Int? {
+  [word] = arguments else return none
+  if word.to_int() is some(number) {
+    return if number >= 0 { number } else { none }
+  }
+
+  // A number that's too large for an Int is still whole. No bench has a waist of either number.
+  digits = word.trim_prefix("+")
+  if not digits.is_empty() and digits.bytes.all(byte => byte.is_digit()) {
+    Int.max_value()
+  } else {
+    none
+  }
 }
 
 fn read_gap(edit ruler: Ruler, arguments: [Str]) -> Length {

@@ -9,10 +9,15 @@ const relay = """
   mode 0 0 weight 3 phase 0 deg
   """
 
+fn Plane.place(self) -> Length {
+  :place(at) = @target else panic("its place was typed")
+  at
+}
+
 test "elements keep their order and their line numbers" {
   bench = parse(each(Text(relay), relay.replace("\n", "\r\n")))
   expect bench.waist == 0.0005 and bench.wavelength == helium_neon
-  expect bench.layout.planes == [Plane { line: 4, at: 0.25 }]
+  expect bench.layout.planes == [Plane { line: 4, target: :place(0.25) }]
   expect bench.layout.elements == [
     Element { line: 5, part: :gap(0.1) },
     Element { line: 6, part: :lens(-0.05) },
@@ -49,6 +54,12 @@ test "a bad line is refused by its number" {
     ("mode 1 0 weight 1e999 phase 0 deg", :bad_weight),
     ("mode 1 0 weight 1 phase nan deg", :bad_phase),
     ("mode 1 0 weight 1 phase 1 turn", :bad_phase),
+    ("plane waist", :bad_waist_number),
+    ("plane waist -1", :bad_waist_number),
+    ("plane waist -99999999999999999999", :bad_waist_number),
+    ("plane waist +", :bad_waist_number),
+    ("plane waist 1.5", :bad_waist_number),
+    ("plane waist 1 mm", :bad_waist_number),
     ("lens 0 mm", :zero_focal_length),
     ("gap -1 nm", :negative_gap),
     ("plane -1 nm", :plane_outside(0.3)),
@@ -105,7 +116,7 @@ test "a file is refused at its first bad line, and is otherwise read in full" (l
     expect layout.elements.size == left.count(line => line is :lens | :gap(_))
     expect layout.planes.size == left.count(line => line is :plane(_))
     for plane in layout.planes {
-      expect left[plane.line - 1] is :plane(at) and length.in_millimeters(plane.at) == "{at}"
+      expect left[plane.line - 1] is :plane(at) and length.in_millimeters(plane.place()) == "{at}"
     }
 
     break
@@ -160,7 +171,7 @@ test "however many digits the gaps have, places on the bench are where they are 
   // A plane at the end of a gap is exactly there, so it's on the bench and meets any lens there.
   layout = parse(text).layout
   for index, plane in layout.planes {
-    expect plane.at == layout.elements[..index + 1].sum(element => element.length())
+    expect plane.place() == layout.elements[..index + 1].sum(element => element.length())
   }
 
   picometer = 10.pow(18)
@@ -229,12 +240,12 @@ test "a plane and the end of each gap are at the nearest picometer, and a half g
     text.add("gap {gap.in_hairs()}e-47 m\n")
     layout = parse("{text}plane {on_paper}e-44 mm").layout
     expect i128(layout.length.units) == nearest_picometer(on_paper)
-    expect layout.planes[0].at == layout.length
+    expect layout.planes[0].place() == layout.length
   }
 
   text.add("plane {plane.in_hairs()}e-38 nm")
   if nearest_picometer(plane.in_hairs()) <= nearest_picometer(on_paper) {
-    expect i128(parse(text).layout.planes[0].at.units) == nearest_picometer(plane.in_hairs())
+    expect i128(parse(text).layout.planes[0].place().units) == nearest_picometer(plane.in_hairs())
   } else {
     expect parse(text) fails Refusal { problem: :plane_outside(_), .. }
   }

@@ -8,8 +8,11 @@ pub type Part = gap(Length) | lens(FocalLength)
 
 pub data Element { line: Int, part: Part }
 
-// A plane that's marked for a cross-section. `at` is its distance from the start of the bench.
-pub data Plane { line: Int, at: Length }
+// Where a plane is asked for: at a distance from the start, or at the waist with this number.
+pub type Target = place(Length) | waist(Int)
+
+// A plane that's marked for a cross-section.
+pub data Plane { line: Int, target: Target }
 
 pub fn Element.length(self) -> Length {
   match @part {
@@ -24,6 +27,10 @@ spec fn total_length(elements: [Element]) -> Meters {
 
 spec fn has_negative_gap(element: Element) -> Bool { element.part is :gap(gap) and gap < 0 }
 
+spec fn is_outside(plane: Plane, end: Meters) -> Bool {
+  plane.target is :place(at) and not (0 <= at <= end)
+}
+
 pub type Layout {
   pub readonly elements: List<Element>,
   pub readonly planes: List<Plane>,
@@ -31,15 +38,17 @@ pub type Layout {
 }
   claim @length == total_length(@elements)
   claim every element in @elements { not has_negative_gap(element) }
-  claim every plane in @planes { 0 <= plane.at <= @length }
+  claim every plane in @planes { not is_outside(plane, @length) }
 
 pub fn Layout.new(elements: [Element], planes: [Plane]) -> Layout {
   // A sound bench is accepted as it was written, and no other is.
   claim succeeds
     == ((every element in elements { not has_negative_gap(element) })
       and total_length(elements) <= longest
-      and every plane in planes { 0 <= plane.at <= total_length(elements) })
-  claim if succeeds { result.elements == elements and result.planes == planes }
+      and every plane in planes { not is_outside(plane, total_length(elements)) })
+  claim if succeeds {
+    result.elements == elements and identical(result.planes, planes)
+  }
 
   // A refusal names the first line that has that problem, and a negative gap comes before the rest.
   claim if elements.first_where(has_negative_gap) is some(first) {
@@ -48,7 +57,7 @@ pub fn Layout.new(elements: [Element], planes: [Plane]) -> Layout {
 
   claim if fails Refusal { line, problem: :plane_outside(end) } {
     end == total_length(elements)
-      and planes.first_where(plane => not (0 <= plane.at <= end)) is some(first)
+      and planes.first_where(plane => is_outside(plane, end)) is some(first)
       and line == first.line
   }
 
@@ -59,7 +68,7 @@ pub fn Layout.new(elements: [Element], planes: [Plane]) -> Layout {
 
   claim if fails Refusal { line, problem: :plane_outside(_) } {
     any plane in planes {
-      plane.line == line and not (0 <= plane.at <= total_length(elements))
+      plane.line == line and is_outside(plane, total_length(elements))
     }
   }
 
@@ -79,7 +88,8 @@ pub fn Layout.new(elements: [Element], planes: [Plane]) -> Layout {
       else fail Refusal { line: element.line, problem: :bench_too_long }
   }
 
-  if planes.first_where(plane => plane.at < 0 or plane.at > length) is some(plane) {
+  outside = planes.first_where(plane => plane.target is :place(at) and (at < 0 or at > length))
+  if outside is some(plane) {
     fail Refusal { line: plane.line, problem: :plane_outside(length) }
   }
 

@@ -3,6 +3,7 @@ import cli
 import io
 import system
 import ./bench { Bench }
+import ./finding { Site }
 import ./leftovers
 import ./paraxial
 import ./pattern { Pattern }
@@ -27,10 +28,19 @@ fn Options.file(self, name: Str) -> Path { "{@folder.path()}/{name}" }
 
 type WouldOverwriteBench {}
 
-// Nothing is drawn or written until the bench has been accepted. Tracing can refuse it too.
-claim before picture.Picture.new(_, _, _) { bench.parse returned _ and Trace.new returned _ }
-claim before io.make_folders(_, _) { bench.parse returned _ and Trace.new returned _ }
-claim before io.save(_, _, _) { bench.parse returned _ and Trace.new returned _ }
+// Nothing is drawn or written until the bench has been accepted. Tracing can refuse it too, and so
+// can finding its planes.
+claim before picture.Picture.new(_, _, _) {
+  bench.parse returned _ and Trace.new returned _ and finding.sites returned _
+}
+
+claim before io.make_folders(_, _) {
+  bench.parse returned _ and Trace.new returned _ and finding.sites returned _
+}
+
+claim before io.save(_, _, _) {
+  bench.parse returned _ and Trace.new returned _ and finding.sites returned _
+}
 
 // Every file that's saved is one picture's whole PPM.
 claim before io.save(_, contents, _) {
@@ -42,9 +52,9 @@ claim never uses files except [io.read, io.list_names, io.is_same_file, io.make_
 claim never uses io.save except [save]
 
 // The picture that belongs under a name. A plane's shows the beam that's at that plane.
-spec fn belongs(picture: Picture, name: Str, setup: Bench, path: Trace) -> Bool {
-  (name == "side.ppm" and picture == side_view.draw(setup, path))
-    or any index, plane in setup.layout.planes {
+spec fn belongs(picture: Picture, name: Str, setup: Bench, path: Trace, planes: [Site]) -> Bool {
+  (name == "side.ppm" and picture == side_view.draw(setup, path, planes))
+    or any index, plane in planes {
       beam = path.beam_at(plane.at)
       name == "plane-{index + 1}.ppm"
         and picture
@@ -55,7 +65,11 @@ spec fn belongs(picture: Picture, name: Str, setup: Bench, path: Trace) -> Bool 
 claim before save(picture, name, _) {
   any Trace.new(setup) returned path {
     (last bench.parse returned parsed and identical(parsed, setup))
-      and belongs(picture, name, setup, path)
+      and any finding.sites(marked, stretches) returned planes {
+        identical(marked, setup.layout.planes)
+          and identical(stretches, stretch.along(setup, path))
+          and belongs(picture, name, setup, path, planes)
+      }
   }
 }
 
@@ -105,10 +119,11 @@ fn run(options: Options) {
   setup = bench.parse(io.read(options.bench.path()).utf8_lossy())
   path = Trace(setup)
   stretches = stretch.along(setup, path)
+  planes = finding.sites(setup.layout.planes, stretches)
 
   io.make_folders(options.folder.path())
-  save(side_view.draw(setup, path), "side.ppm", options)
-  for index, plane in setup.layout.planes {
+  save(side_view.draw(setup, path, planes), "side.ppm", options)
+  for index, plane in planes {
     invariant every done in 0..index { save(name: "plane-{done + 1}.ppm") returned _ }
 
     beam = path.beam_at(plane.at)
@@ -116,7 +131,7 @@ fn run(options: Options) {
     save(section.draw(Pattern(setup.mix, beam), title), "plane-{index + 1}.ppm", options)
   }
 
-  io.write_stdout(report.tables(setup, path, stretches))
+  io.write_stdout(report.tables(setup, path, stretches, planes))
   print_warnings(setup, path, options.folder.path())
 }
 

@@ -89,6 +89,8 @@ test "a bad bench is refused by line number, and nothing is drawn" with scenario
     ("mode 2 0 weight -1 phase 0 deg", "a weight is a number that's 0 or more"),
     ("mode 2 0 weight 1 phase 1 turn", "a phase is a number, and then deg or rad"),
     ("lens 0 mm", "a focal length can't be 0"),
+    ("plane waist 0.5", "a waist's number is whole, and 0 or more, as in `plane waist 1`"),
+    ("plane waist 2", "there's no such waist, as this bench's last is waist 1"),
   )
   with_bench("{focus}\n{line}", () => {
     expect run_command("bench out")
@@ -735,4 +737,116 @@ test "a waist's row has the least widths that the table shows along its stretch"
       expect number_in(narrowest[3]).is_near(place, 1)
     }
   })
+}
+
+test "a plane at a waist is where the lens focuses, and is flat" with scenarios {
+  text = """
+    wavelength 1064 nm
+    waist 0.3 mm
+    mode 0 0 weight 1 phase 0 deg
+    gap 100 mm
+    lens 300 mm
+    gap 400 mm
+    plane 400 mm
+    plane waist 1
+    """
+  expect_tables(text, """
+            power  phase
+                %    deg
+    HG0,0  100.00   0.00
+
+                          z        w       Wx       Wy        R    Gouy   HG0,0
+                         mm       mm       mm       mm       mm     deg     deg
+    input                 0      0.3      0.3      0.3     flat    0.00    0.00
+    gap 100 mm          100  0.32054  0.32054  0.32054   806.16   20.62   20.62
+    lens 300 mm         100  0.32054  0.32054  0.32054  -477.81   20.62   20.62
+    plane 2      237.274513   0.2706   0.2706   0.2706     flat   53.03   53.03
+    plane 1             400  0.33868  0.33868  0.33868      450   90.00   90.00
+    gap 400 mm          500  0.42585  0.42585  0.42585   440.66  103.58  103.58
+
+             reached           z      w0      zR          zx      Wx          zy      Wy
+                              mm      mm      mm          mm      mm          mm      mm
+    waist 0      yes           0     0.3  265.74           0     0.3           0     0.3
+    waist 1      yes  237.274513  0.2706  216.21  237.274513  0.2706  237.274513  0.2706
+    """)
+}
+
+test "a plane at a waist where the next lens stands shows the beam after the lens" with scenarios {
+  text = """
+    waist 0.2 mm at -10 cm
+    mode 0 0 weight 1 phase 0 deg
+    lens 100 mm
+    gap 100 mm
+    lens 50 mm
+    lens -200 mm
+    gap 20 mm
+    plane waist 1
+    """
+  expect_tables(text, """
+            power  phase
+                %    deg
+    HG0,0  100.00   0.00
+
+                    z         w        Wx        Wy        R   Gouy  HG0,0
+                   mm        mm        mm        mm       mm    deg    deg
+    input           0   0.22393   0.22393   0.22393   494.35   0.00   0.00
+    lens 100 mm     0   0.22393   0.22393   0.22393  -125.36   0.00   0.00
+    gap 100 mm    100   0.10071   0.10071   0.10071     flat  63.27  63.27
+    lens 50 mm    100   0.10071   0.10071   0.10071      -50  63.27  63.27
+    lens -200 mm  100   0.10071   0.10071   0.10071  -66.667  63.27  63.27
+    plane 1       100   0.10071   0.10071   0.10071  -66.667  63.27  63.27
+    gap 20 mm     120  0.081056  0.081056  0.081056   -247.9  92.84  92.84
+
+             reached           z        w0      zR          zx        Wx          zy        Wy
+                              mm        mm      mm          mm        mm          mm        mm
+    waist 0       no        -100       0.2  198.58        -100       0.2        -100       0.2
+    waist 1      yes         100   0.10071  50.357         100   0.10071         100   0.10071
+    waist 2       no  125.177676  0.070962  24.999  125.177676  0.070962  125.177676  0.070962
+    waist 3       no  124.218764  0.080364  32.063  124.218764  0.080364  124.218764  0.080364
+    """)
+}
+
+// Nothing is printed or saved, and the folder isn't made.
+fn expect_refusal(text: Str, message: Str) {
+  with_bench(text, () => {
+    expect run_command("bench out")
+      == CommandResult { exit_code: 1, stderr: "beam-modes: {message}\n" }
+    scenarios.main_host().edit_disk(disk => {
+      with Fs, Disk, FileInfo, FileControl = edit disk { expect not io.exists("out") }
+    })
+  })
+}
+
+test "a plane at a waist that isn't reached is refused, with the waist's place" with scenarios {
+  text = """
+    waist 1 mm
+    mode 0 0 weight 1 phase 0 deg
+    lens 200 mm
+    gap 150 mm
+    plane waist 0
+    plane waist 1
+    """
+  expect_refusal(
+    text,
+    "line 6: the waist isn't reached: it's at 199.675945 mm, and its stretch runs from 0 to 150 mm",
+  )
+}
+
+test "a plane at a far waist is refused too" with scenarios {
+  expect_refusal(
+    "waist 1 m\nmode 0 0 weight 1 phase 0 deg\ngap 100000 m\nlens 1000000 m\nplane waist 1",
+    "line 5: the waist isn't reached: it's far (over 1,000 km away), "
+      + "and its stretch runs from 100000000 to 100000000 mm",
+  )
+}
+
+test "every other refusal comes before a plane that can't be found" with scenarios {
+  (rest, message) = each(
+    (Text("{focus}\nplane"), "line 9: expected a line such as `plane 150 mm`"),
+    (Text("{focus}\ngap -1 mm"), "line 9: a gap can't be negative"),
+    (Text("plane 1 mm"), "line 2: the plane is outside the bench, which runs from 0 to 0 mm"),
+    (Text("{focus}\nlens 1 nm\ngap 1000 m"), "line 10: the beam's radius grows past 1,000 km here"),
+    (Text("gap 1 m"), "there's no waist; add a line such as `waist 0.5 mm`"),
+  )
+  expect_refusal("plane waist 9\n{rest}", message)
 }

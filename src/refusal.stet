@@ -1,5 +1,5 @@
 // Why a bench file is refused, and how to tell its author.
-import ./length { Length, LengthError }
+import ./length { Length, LengthError, Meters, in_millimeters }
 import ./mix { max_order }
 
 pub data Refusal { line: Int, problem: Problem }
@@ -13,11 +13,14 @@ pub type Problem =
   | bad_order
   | bad_weight
   | bad_phase
+  | bad_waist_number
   | zero_focal_length
   | negative_gap
   | bench_too_long
   | beam_too_wide
   | plane_outside(bench_length: Length)
+  | no_such_waist(last: Int)
+  | waist_not_reached(place: Length?, start: Meters, end: Meters)
 
 // The word that begins a line.
 pub table Keyword | example: Str {
@@ -49,11 +52,18 @@ fn Problem.message(self) -> Text {
     :bad_order => "a mode's orders are whole numbers from 0 to {max_order}"
     :bad_weight => "a weight is a number that's 0 or more"
     :bad_phase => "a phase is a number, and then deg or rad"
+    :bad_waist_number => "a waist's number is whole, and 0 or more, as in `plane waist 1`"
     :zero_focal_length => "a focal length can't be 0"
     :negative_gap => "a gap can't be negative"
     :bench_too_long => "the bench can't be longer than 1,000 km"
     :beam_too_wide => "the beam's radius grows past 1,000 km here"
     :plane_outside(end) =>
-      "the plane is outside the bench, which runs from 0 to {length.in_millimeters(end)} mm"
+      "the plane is outside the bench, which runs from 0 to {in_millimeters(end)} mm"
+    :no_such_waist(last) => "there's no such waist, as this bench's last is waist {last}"
+    :waist_not_reached(place, start, end) => {
+      at = place.map(meters => "at {in_millimeters(meters)} mm") else "far (over 1,000 km away)"
+      "the waist isn't reached: it's {at}, and its stretch runs from "
+        + "{in_millimeters(start)} to {in_millimeters(end)} mm"
+    }
   }
 }

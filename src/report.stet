@@ -3,6 +3,7 @@ import printf
 import unicode { Align }
 import ./beam { Beam }
 import ./bench { Bench }
+import ./finding { Site }
 import ./layout { Part }
 import ./length { Length, Meters, in_millimeters }
 import ./mix { Mix }
@@ -10,11 +11,11 @@ import ./pattern { Pattern, Spread }
 import ./stretch { Stretch }
 import ./tracing { Trace }
 
-type Row { name: Text, at: Meters, beam: Beam }
+type Row { name: Text, at: Meters, beam: Beam, is_flat: Bool = false }
 
-pub fn tables(bench: Bench, path: Trace, stretches: [Stretch]) -> Text {
+pub fn tables(bench: Bench, path: Trace, stretches: [Stretch], planes: [Site]) -> Text {
   waists = waist_table(Pattern(bench.mix, path.input), stretches)
-  "{mode_table(bench.mix)}\n{beam_table(bench, path)}\n{waists}"
+  "{mode_table(bench.mix)}\n{beam_table(bench, path, planes)}\n{waists}"
 }
 
 pub fn plane_title(number: Int, at: Meters, beam: Beam) -> Text {
@@ -31,7 +32,7 @@ fn mode_table(mix: Mix) -> Text {
   format_columns(lines)
 }
 
-fn beam_table(bench: Bench, path: Trace) -> Text {
+fn beam_table(bench: Bench, path: Trace, planes: [Site]) -> Text {
   var headings: List<Text> = ["", "z", "w", "Wx", "Wy", "R", "Gouy"]
   var units: List<Text> = ["", "mm", "mm", "mm", "mm", "mm", "deg"]
   for mode in bench.mix.modes {
@@ -40,7 +41,7 @@ fn beam_table(bench: Bench, path: Trace) -> Text {
   }
 
   var lines: List<List<Text>> = [headings, units]
-  for row in rows(bench, path) { lines.push(row.cells(bench.mix)) }
+  for row in rows(path, planes) { lines.push(row.cells(bench.mix)) }
   format_columns(lines)
 }
 
@@ -52,20 +53,25 @@ fn Row.cells(self, mix: Mix) -> List<Text> {
     millimeters(@beam.radius()),
     millimeters(pattern.half_width()),
     millimeters(pattern.transposed().half_width()),
-    if @beam.wavefront_radius() is some(radius) { millimeters(radius) } else { "flat" },
+    if not @is_flat and @beam.wavefront_radius() is some(radius) {
+      millimeters(radius)
+    } else {
+      "flat"
+    },
     degrees(@beam.gouy),
   ]
   beam_cells + mix.modes.map(mode => degrees(mode.gouy(@beam)))
 }
 
-fn rows(bench: Bench, path: Trace) -> List<Row> {
+fn rows(path: Trace, planes: [Site]) -> List<Row> {
   var rows: List<Row> = [Row { name: "input", at: 0, beam: path.input }]
   for stop in path.stops {
     rows.push(Row { name: describe(stop.part), at: stop.at, beam: stop.beam })
   }
 
-  for index, plane in bench.layout.planes {
-    rows.push(Row { name: "plane {index + 1}", at: plane.at, beam: path.beam_at(plane.at) })
+  for index, plane in planes {
+    beam = path.beam_at(plane.at)
+    rows.push(Row { name: "plane {index + 1}", at: plane.at, beam, is_flat: plane.is_flat })
   }
 
   // The sort is stable, so a plane comes after the elements that end where it is.

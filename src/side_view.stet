@@ -2,6 +2,7 @@
 import ./bench { Bench }
 import ./chart { Span }
 import ./exposure { Exposure, Intensity, Level }
+import ./finding { Site }
 import ./length { Meters }
 import ./marks { Mark }
 import ./palette
@@ -81,15 +82,14 @@ fn lens_marks(path: Trace) -> List<Mark> {
   })
 }
 
-fn plane_marks(bench: Bench) -> List<Mark> {
-  planes = bench.layout.planes
+fn plane_marks(planes: [Site]) -> List<Mark> {
   List.filled_by(planes.size, index => Mark {
     at: millimeters(planes[index].at),
     label: "{index + 1}",
   })
 }
 
-pub fn draw(bench: Bench, path: Trace) -> Picture {
+pub fn draw(bench: Bench, path: Trace, planes: [Site]) -> Picture {
   exposure = expose(bench, path)
   scale = LogScale(exposure)
   var picture = Picture(from_above.right() + 170, from_above.bottom() + 64, chart.background)
@@ -114,6 +114,6 @@ pub fn draw(bench: Bench, path: Trace) -> Picture {
     level => scale.lower(level) * exposure.top,
   )
   marks.draw(edit picture, both_plots, along, :lens, lens_marks(path))
-  marks.draw(edit picture, both_plots, along, :plane, plane_marks(bench))
+  marks.draw(edit picture, both_plots, along, :plane, plane_marks(planes))
   picture
 }

@@ -1,10 +1,16 @@
 import math { pi }
 import ./bench as bench_file
 import ./reading { Image }
+import ./stretch
+
+fn side_view_of(bench: Bench) -> Picture {
+  path = Trace(bench)
+  draw(bench, path, finding.sites(bench.layout.planes, stretch.along(bench, path)))
+}
 
 fn picture_of(text: Str) -> Picture {
   bench = bench_file.parse("waist 1 mm\nmode 0 0 weight 1 phase 0 deg\n{text}")
-  draw(bench, Trace(bench))
+  side_view_of(bench)
 }
 
 fn brightness(picture: Picture, plot: Area, column: Int, row: Int) -> Int {
@@ -89,7 +95,7 @@ test "a Gaussian that's read by the picture's own axes and bar has its true widt
     lens {rayleigh_range / 4} mm
     gap {rayleigh_range * 0.7} mm
     """)
-  image = Image(draw(bench, Trace(bench)))
+  image = Image(side_view_of(bench))
   [upper, bar_frame, lower] = image.frames() else panic("there are two plots and a bar")
   (along, bar) = (image.bottom_axis(lower), image.bar(bar_frame))
   expect along.pixel(0) == lower.left
@@ -136,7 +142,7 @@ test "the beam shows in every column, for any mode and however tight its focus" 
     gap {focal_length} m
     gap {focal_length} m
     """)
-  picture = draw(bench, Trace(bench))
+  picture = side_view_of(bench)
   for plot in [from_side, from_above] {
     // The first column has the lens's mark.
     for column in 1..columns {

@@ -132,6 +132,7 @@ test "at every centimeter of any bench, the beam is the one that ray optics give
 
 test "a plane at a lens is after it, even if a script wrote the gaps with all of their digits" {
   setup = bench_of("gap 33.33333333333333 mm\ngap 66.66666666666667 mm\nlens 100 mm\nplane 100 mm")
-  beam = Trace(setup).beam_at(setup.layout.planes[0].at)
+  :place(at) = setup.layout.planes[0].target else panic("its place was typed")
+  beam = Trace(setup).beam_at(at)
   expect beam.wavefront_radius() is some(radius) and radius.is_near(-0.1, 1e-4)
 }
