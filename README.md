@@ -34,12 +34,13 @@ These are in the folder, and have the names of planes that this bench doesn't ha
     gap 400 mm
     plane 300 mm                      # a cross-section, this far from the start
     plane waist 1                     # another, at the z of that row of the table of waists
+    plane gouy 90 deg                 # another, where the beam's Gouy phase is this, in deg or rad
 
 Lengths are in `nm`, `um`, `mm`, `cm` or `m`, with a space before the unit.
 
 The waist's place is where the input beam would have its waist, were no lens in its way. It may be negative or past the bench's end. The bench still starts at z = 0, where the modes have their given phases, and Gouy phases count from there.
 
-A plane that the program finds is numbered with the rest, in the file's order. `plane waist N` has an R of `flat`, unless the next lens stands there, when it shows the beam after the lens. It's refused if that waist doesn't exist or isn't reached.
+A plane that the program finds is numbered with the rest, in the file's order. `plane waist N` has an R of `flat`, unless the next lens stands there, when it shows the beam after the lens. It's refused if that waist doesn't exist or isn't reached. The phase in `plane gouy` counts from the input and isn't wrapped at 360°. It's refused if it's negative or isn't reached.
 
 ## The tables
 

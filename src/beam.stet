@@ -17,6 +17,15 @@ pub fn Beam.after_gap(self, gap: F64) -> Beam {
   Beam { ..self, past_waist, gouy: @gouy + gained }
 }
 
+// The gap that would bring the Gouy phase up to this. It's infinite if no gap would.
+pub fn Beam.gap_to_gouy(self, gouy: F64) -> F64 {
+  gained = gouy - @gouy
+  if gained >= pi { return F64.infinity() }
+  to_spare = @rayleigh_range * gained.cos() - @past_waist * gained.sin()
+  if to_spare <= 0 { return F64.infinity() }
+  (@rayleigh_range.powi(2) + @past_waist.powi(2)) * gained.sin() / to_spare
+}
+
 // 1/q becomes 1/q - 1/f.
 pub fn Beam.after_lens(self, focal_length: F64) -> Beam {
   // A lens moves the waist, but the Gouy phase carries on from where it was.

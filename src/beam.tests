@@ -40,3 +40,9 @@ test "a beam can be followed to its waist, ahead or behind" {
   waist = laser.after_gap(each(2.0, -30.0)).moved_to_waist()
   expect waist.radius().is_near(1e-3, 1e-15) and waist.gouy.is_near(0, 1e-15)
 }
+
+test "a gap can add only the Gouy phase that's left before the far field" {
+  beam = laser.after_gap(-pi)  // This is an eighth of a turn before the waist.
+  expect beam.gap_to_gouy(pi / 4).is_near(2 * pi, 1e-14)
+  expect beam.gap_to_gouy(each(1.6, 3.0, 5.6, 7.0)) == F64.infinity()
+}

@@ -1,4 +1,5 @@
 // Reads a bench file.
+import decimal
 import math { tau }
 import ./layout { Element, FocalLength, Layout, Plane, Target }
 import ./length { Length, PositiveLength, Ruler }
@@ -98,6 +99,7 @@ fn read_place(keyword: Keyword, arguments: [Str]) -> Length {
 fn read_target(arguments: [Str]) -> Target {
   match arguments {
     ["waist", ..] => :waist(read_waist_number(arguments[1..]) else fail Problem.bad_waist_number)
+    ["gouy", ..] => :gouy(read_gouy(arguments[1..]) else fail Problem.bad_phase)
     else => :place(read_place(:plane, arguments))
   }
 }
@@ -114,6 +116,25 @@ fn read_waist_number(arguments: [Str]) -> Int? {
     Int.max_value()
   } else {
     none
+  }
+}
+
+// It isn't wrapped. One that's too large or too small for a float still keeps its sign.
+fn read_gouy(arguments: [Str]) -> F64? {
+  [number, unit] = arguments else return none
+  written = try decimal.split(number)
+  size = (number.to_float() else F64.infinity()).abs()
+  radians = match unit {
+    "deg" => size.to_radians()
+    "rad" => size
+    else => return none
+  }
+
+  (digits, _) = written.significant()
+  if written.is_negative and not digits.is_empty() {
+    -max(radians, F64.smallest_normal())
+  } else {
+    radians
   }
 }
 

@@ -60,6 +60,9 @@ test "a bad line is refused by its number" {
     ("plane waist +", :bad_waist_number),
     ("plane waist 1.5", :bad_waist_number),
     ("plane waist 1 mm", :bad_waist_number),
+    ("plane gouy 90", :bad_phase),
+    ("plane gouy inf deg", :bad_phase),
+    ("plane gouy 1 turn", :bad_phase),
     ("lens 0 mm", :zero_focal_length),
     ("gap -1 nm", :negative_gap),
     ("plane -1 nm", :plane_outside(0.3)),

@@ -25,6 +25,7 @@ fn find(target: Target, stretches: [Stretch]) -> Site {
   match target {
     :place(at) => Site { at }
     :waist(number) => find_waist(number, stretches)
+    :gouy(gouy) => Site { at: find_gouy(gouy, stretches) }
   }
 }
 
@@ -38,4 +39,24 @@ fn find_waist(number: Int, stretches: [Stretch]) -> Site {
   }
 
   fail Problem.waist_not_reached(place, stretch.start, stretch.end)
+}
+
+// Phases that differ by no more than this share are the same but for a float's rounding. That's
+// more than a nanometer of travel where a beam is very wide.
+const phase_rounding = 4 * F64.epsilon()
+
+fn find_gouy(gouy: F64, stretches: [Stretch]) -> Meters {
+  if gouy < 0 { fail Problem.negative_gouy }
+  passed = stretches.partition_point(stretch => stretch.end_gouy <= gouy * (1 + phase_rounding))
+  if stretches[..passed].last() is some(before) and before.end_gouy >= gouy * (1 - phase_rounding) {
+    return before.end
+  }
+
+  // A phase that's past the bench's end may still be rounded back to it.
+  is_past_end = passed == stretches.size
+  stretch = stretches[if is_past_end { passed - 1 } else { passed }]
+  gap = stretch.beam.gap_to_gouy(gouy)
+  place = stretch.place(if is_past_end { gap } else { min(gap, F64(stretch.end - stretch.start)) })
+  if place is some(at) and stretch.has(at) { return at }
+  fail Problem.gouy_not_reached(stretch.end_gouy)
 }

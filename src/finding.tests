@@ -1,4 +1,5 @@
 import ./bench as bench_file
+import ./benches { Cells, Centimeters, Pairs, cells_text, pairs_text }
 import ./stretch as stretches
 import ./tracing { Trace }
 
@@ -32,4 +33,68 @@ test "a waist past the last doesn't exist, however large its number" {
     line: 4,
     problem: :no_such_waist(1),
   }
+}
+
+test "a Gouy phase that's negative as written is refused, however small" {
+  phase = "{each("-90", "-1e-12", "-1e-400", "-1e999")} {each("deg", "rad")}"
+  expect sites_of("waist 1 mm\ngap 1 m\nplane gouy {phase}") fails Refusal {
+    line: 3,
+    problem: :negative_gouy,
+  }
+}
+
+test "a Gouy phase of 0 is at the start, on any bench" {
+  elements = each("", "gap 1 m", "lens 1 m\nlens 1 m\ngap 1 m")
+  expect sites_of("waist 1 mm at 2 m\n{elements}\nplane gouy {each("0", "-0.0")} deg")
+    == [Site { at: 0 }]
+}
+
+test "a Gouy phase that no gap could add isn't reached, and isn't wrapped" {
+  phase = each("90 deg", "180 deg", "360 deg", "370 deg", "1e300 rad", "1e999 deg")
+  expect sites_of("waist 1 mm\ngap 1e6 m\nplane gouy {phase}") fails Refusal {
+    line: 3,
+    problem: :gouy_not_reached(_),
+  }
+}
+
+test "a Gouy phase is rounded to an end of its stretch before it's judged" {
+  // The Rayleigh range is 1 mm, so this is the phase at the waist, 100 mm from the start.
+  (elements, expected) = each(
+    ("gap 100.0000009 mm\nlens 1 m\ngap 1 m", "100.0000009"),
+    ("gap 99.9999991 mm\nlens 1 m\ngap 1 m", "99.9999991"),
+    ("gap 100.0000011 mm", "100"),
+    ("gap 100.0000009 mm", "100.0000009"),
+    ("gap 99.9999991 mm", "99.9999991"),
+    ("gap 99.9999991 mm\nlens 1 m", "99.9999991"),
+  )
+  text = "wavelength 3.141592654 mm\nwaist 1 mm at 100 mm\nplane gouy {100.0.atan()} rad"
+  expect sites_of("{text}\n{elements}") == [Site { at: length.read(expected, "mm") }]
+  expect sites_of("{text}\ngap 99.9999989 mm") fails Refusal { problem: :gouy_not_reached(_), .. }
+}
+
+test "a waist or a phase that's at the bench's end on paper is on the bench" (cells: Cells) {
+  planes = "plane waist {cells.size}\nplane gouy {90 * cells.size} deg"
+  end = length.read("{2 * cells.sum(focus => Int(focus))}", "mm")
+  expect sites_of("waist {each("0.05", "2", "20")} mm\n{cells_text(cells)}{planes}")
+    == [Site { at: end, is_flat: true }, Site { at: end }]
+}
+
+type Degrees = Int where 0 <= it <= 500
+
+test "on any bench, a Gouy phase is found where the beam passes it, or else it never does" (
+  waist_at: Centimeters,
+  pairs: Pairs,
+  degrees: Degrees,
+) {
+  bench = bench_file.parse("plane gouy {degrees} deg\n{pairs_text(waist_at, pairs)}")
+  (path, gouy) = (Trace(bench), F64(degrees).to_radians())
+  found = sites(bench.layout.planes, stretches.along(bench, path)) catch refusal {
+    expect refusal is Refusal { line: 1, problem: :gouy_not_reached(_) }
+    expect path.beam_at(bench.layout.length).gouy < gouy
+    return
+  }
+
+  beam = path.beam_at(found[0].at)
+  expect 0 <= found[0].at <= bench.layout.length
+  expect beam.after_gap(-1e-9).gouy <= gouy <= beam.after_gap(1e-9).gouy
 }

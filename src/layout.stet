@@ -8,8 +8,9 @@ pub type Part = gap(Length) | lens(FocalLength)
 
 pub data Element { line: Int, part: Part }
 
-// Where a plane is asked for: at a distance from the start, or at the waist with this number.
-pub type Target = place(Length) | waist(Int)
+// Where a plane is asked for: at a distance from the start, at the waist with this number, or where
+// the beam has this Gouy phase, in radians.
+pub type Target = place(Length) | waist(Int) | gouy(F64)
 
 // A plane that's marked for a cross-section.
 pub data Plane { line: Int, target: Target }

@@ -850,3 +850,163 @@ test "every other refusal comes before a plane that can't be found" with scenari
   )
   expect_refusal("plane waist 9\n{rest}", message)
 }
+
+test "found planes are numbered in the file's order, and a mix needn't be narrowest at a waist"
+    with scenarios {
+  text = """
+    wavelength 1064 nm
+    waist 0.3 mm
+    mode 0 0 weight 1 phase 0 deg
+    mode 1 0 weight 0.6 phase 0 deg
+    mode 0 2 weight 0.7 phase 90 deg
+    plane gouy 3 rad
+    gap 150 mm
+    lens 150 mm
+    gap 400 mm
+    lens 200 mm
+    gap 250 mm
+    lens -300 mm
+    gap 100 mm
+    plane gouy 45 deg
+    plane waist 1
+    """
+  expect_tables(text, """
+           power  phase
+               %    deg
+    HG0,0  54.05   0.00
+    HG1,0  19.46   0.00
+    HG0,2  26.49  90.00
+
+                           z        w       Wx       Wy        R    Gouy   HG0,0   HG1,0   HG0,2
+                          mm       mm       mm       mm       mm     deg     deg     deg     deg
+    input                  0      0.3  0.29523  0.43052     flat    0.00    0.00    0.00    0.00
+    gap 150 mm           150  0.34449  0.35637  0.36833   620.77   29.44   29.44   58.89   88.33
+    lens 150 mm          150  0.34449  0.35637  0.36833  -197.79   29.44   29.44   58.89   88.33
+    plane 2        215.32957  0.23948  0.26002  0.23819  -169.34   45.00   45.00   90.00  135.00
+    plane 3              300  0.16934  0.19959  0.24302     flat   90.00   90.00  180.00  270.00
+    gap 400 mm           550   0.5279  0.53099    0.869   278.68  161.29  161.29  322.58  483.87
+    lens 200 mm          550   0.5279  0.53099    0.869  -708.41  161.29  161.29  322.58  483.87
+    plane 1       676.468486  0.44118  0.43604  0.67754  -717.97  171.89  171.89  343.77  515.66
+    gap 250 mm           800  0.37738  0.37239  0.50924  -939.09  186.44  186.44  372.88  559.32
+    lens -300 mm         800  0.37738  0.37239  0.50924   440.83  186.44  186.44  372.88  559.32
+    gap 100 mm           900  0.47161  0.47305  0.56756   466.38  197.41  197.41  394.82  592.23
+
+             reached           z       w0      zR          zx       Wx           zy       Wy
+                              mm       mm      mm          mm       mm           mm       mm
+    waist 0      yes           0      0.3  265.74           0  0.29523   138.092093  0.36783
+    waist 1      yes         300  0.16934   84.67         300  0.19959   256.000289  0.20763
+    waist 2       no  956.844876  0.34443  350.27  906.448951  0.35306  1017.252423  0.35009
+    waist 3       no  589.981543  0.27307  220.17  626.096548  0.28497   651.527396  0.47375
+    """)
+}
+
+test "a beam may arrive converging" with scenarios {
+  text = """
+    waist 0.1 mm at 250 mm
+    mode 0 0 weight 1 phase 0 deg
+    mode 2 0 weight 0.5 phase 0 deg
+    gap 400 mm
+    plane waist 0
+    plane gouy 0 deg
+    """
+  expect_tables(text, """
+           power  phase
+               %    deg
+    HG0,0  80.00   0.00
+    HG2,0  20.00   0.00
+
+                  z        w        Wx       Wy        R    Gouy   HG0,0   HG2,0
+                 mm       mm        mm       mm       mm     deg     deg     deg
+    input         0   0.5134     0.879   0.5134  -259.86    0.00    0.00    0.00
+    plane 2       0   0.5134     0.879   0.5134  -259.86    0.00    0.00    0.00
+    plane 1     250      0.1  0.086861      0.1     flat   78.77   78.77  236.30
+    gap 400 mm  400  0.31826   0.49111  0.31826   166.43  150.45  150.45  451.36
+
+             reached    z   w0      zR          zx        Wx   zy   Wy
+                       mm   mm      mm          mm        mm   mm   mm
+    waist 0      yes  250  0.1  49.646  257.542269  0.082994  250  0.1
+    """)
+}
+
+test "a waist and a phase are found at the end of a bench that a script wrote" with scenarios {
+  text = """
+    waist 0.05 mm
+    mode 0 0 weight 1 phase 0 deg
+    gap 33.333333333333336 mm
+    lens 33.333333333333336 mm
+    gap 33.333333333333336 mm
+    gap 33.333333333333336 mm
+    lens 33.333333333333336 mm
+    gap 33.333333333333336 mm
+    plane waist 2
+    plane gouy 180 deg
+    """
+  expect_tables(text, """
+            power  phase
+                %    deg
+    HG0,0  100.00   0.00
+
+                                      z        w       Wx       Wy        R    Gouy   HG0,0
+                                     mm       mm       mm       mm       mm     deg     deg
+    input                             0     0.05     0.05     0.05     flat    0.00    0.00
+    gap 33.333333333 mm    33.333333333  0.14329  0.14329  0.14329   37.955   69.58   69.58
+    lens 33.333333334 mm   33.333333333  0.14329  0.14329  0.14329  -273.76   69.58   69.58
+    gap 33.333333334 mm    66.666666667  0.13428  0.13428  0.13428     flat   90.00   90.00
+    gap 33.333333333 mm             100  0.14329  0.14329  0.14329   273.76  110.42  110.42
+    lens 33.333333334 mm            100  0.14329  0.14329  0.14329  -37.955  110.42  110.42
+    gap 33.333333333 mm   133.333333333     0.05     0.05     0.05     flat  180.00  180.00
+    plane 1               133.333333333     0.05     0.05     0.05     flat  180.00  180.00
+    plane 2               133.333333333     0.05     0.05     0.05     flat  180.00  180.00
+
+             reached              z       w0      zR             zx       Wx             zy       Wy
+                                 mm       mm      mm             mm       mm             mm       mm
+    waist 0      yes              0     0.05  12.411              0     0.05              0     0.05
+    waist 1      yes      66.666667  0.13428  89.523      66.666667  0.13428      66.666667  0.13428
+    waist 2      yes  133.333333333     0.05  12.411  133.333333333     0.05  133.333333333     0.05
+    """)
+}
+
+test "the first plane that can't be found is the one that's refused" with scenarios {
+  text = """
+    waist 0.3 mm
+    mode 0 0 weight 1 phase 0 deg
+    gap 100 mm
+    lens 100 mm
+    gap 300 mm
+    plane gouy 90 deg
+    plane gouy 450 deg
+    plane waist 2
+    """
+  expect_refusal(
+    text,
+    "line 7: the Gouy phase isn't reached: it's only 173.614959128 deg at the bench's end",
+  )
+  expect_refusal(text.replace("450", "-450"), "line 7: a Gouy phase can't be negative")
+  expect_refusal(
+    "plane waist 2\n{text.replace("450", "-450")}",
+    "line 1: there's no such waist, as this bench's last is waist 1",
+  )
+}
+
+test "a found plane's picture is the one that typing in its z gives" with scenarios {
+  text = each(
+    Text("{diffraction.mix_text}\ngap 100 mm\nlens 170 mm\ngap 300 mm"),
+    // Here a nanometer shows, and the waist is at the next lens.
+    Text("waist 5 mm\nmode 1 1 weight 1 phase 0 deg\ngap 5 mm\nlens 5 mm\ngap 5 mm\nlens 1 mm"),
+  )
+  with_bench("{text}\nplane waist 1\nplane gouy 77 deg", () => {
+    rows = table_rows(run_command("bench found").stdout, 1)
+    var typed = copy text
+    for name in ["plane 1", "plane 2"] {
+      row = rows.first_where(row => row.starts_with(name)) else panic("it has no row")
+      typed.add("\nplane {row.words().list()[2]} mm")
+    }
+
+    write_file("other", typed)
+    expect run_command("other typed").exit_code == 0
+    for name in ["side.ppm", "plane-1.ppm", "plane-2.ppm"] {
+      expect is_whole_ppm("found/{name}")
+      expect read_file_bytes("found/{name}") == read_file_bytes("typed/{name}")
+    }
+  })
+}

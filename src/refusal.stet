@@ -1,4 +1,5 @@
 // Why a bench file is refused, and how to tell its author.
+import printf
 import ./length { Length, LengthError, Meters, in_millimeters }
 import ./mix { max_order }
 
@@ -21,6 +22,8 @@ pub type Problem =
   | plane_outside(bench_length: Length)
   | no_such_waist(last: Int)
   | waist_not_reached(place: Length?, start: Meters, end: Meters)
+  | negative_gouy
+  | gouy_not_reached(at_end: F64)
 
 // The word that begins a line.
 pub table Keyword | example: Str {
@@ -64,6 +67,11 @@ fn Problem.message(self) -> Text {
       at = place.map(meters => "at {in_millimeters(meters)} mm") else "far (over 1,000 km away)"
       "the waist isn't reached: it's {at}, and its stretch runs from "
         + "{in_millimeters(start)} to {in_millimeters(end)} mm"
+    }
+    :negative_gouy => "a Gouy phase can't be negative"
+    :gouy_not_reached(at_end) => {
+      degrees = printf.format_double(at_end.to_degrees(), 'g', 12)
+      "the Gouy phase isn't reached: it's only {degrees} deg at the bench's end"
     }
   }
 }

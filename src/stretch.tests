@@ -1,5 +1,6 @@
 import math { pi }
 import ./bench as bench_file
+import ./benches { Cells, Centimeters, Pairs, cells_text, pairs_text }
 
 fn stretches_of(lines: Str) -> List<Stretch> {
   bench = bench_file.parse("mode 0 0 weight 1 phase 0 deg\n{lines}")
@@ -50,16 +51,6 @@ test "a place is far if it's rounded to more than 1,000 km from the start" {
   expect stretch.place(each(999_999.000_000_001, -1_000_001.000_000_001, 9e6, -1e300)) is none
 }
 
-type Millimeters = Int where 1 <= it <= 2000
-
-// Each of these goes from the front focal plane of a lens to its back one. That takes a waist to a
-// waist, and adds a quarter turn.
-type Cells = List<Millimeters> where 1 <= it.size <= 4
-
-fn cells_text(cells: [Millimeters]) -> Text {
-  cells.map(focus => "gap {focus} mm\nlens {focus} mm\ngap {focus} mm\n").join("")
-}
-
 test "a waist that's at the bench's end on paper is exactly there" (cells: Cells) {
   stretches = stretches_of("waist {each("0.05", "2", "20")} mm\n{cells_text(cells)}")
   last = stretches[cells.size]
@@ -74,20 +65,6 @@ test "a beam expander's waist is at its back focal plane" {
 
 test "so is the waist of a beam that's expanded to hundreds of meters" {
   expect stretches_of("waist 20 mm\n{cells_text([1, 51, 4, 1294])}")[4].waist_place() == 2.7
-}
-
-type Centimeters = Int where -60 <= it <= 60
-type Pairs = List<(Centimeters, Centimeters)> where it.size <= 6
-
-// Each pair is a lens, unless its focal length would be 0, and then a gap.
-fn pairs_text(waist_at: Centimeters, pairs: Pairs) -> Text {
-  var text = "mode 0 0 weight 1 phase 0 deg\nwaist 0.3 mm at {waist_at} cm\n"
-  for (focal_length, gap) in pairs {
-    if focal_length != 0 { text.add("lens {focal_length} cm\n") }
-    text.add("gap {gap.abs()} cm\n")
-  }
-
-  text
 }
 
 test "on any bench, each stretch has the beam that was traced through it" (

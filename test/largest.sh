@@ -22,10 +22,11 @@ grep -q '^plane 1 .* 18090\.00$' table
 # Every three of these cells image the input, and add half a turn.
 awk 'BEGIN {
   print "waist 1 mm\nmode 0 0 weight 1 phase 0 deg\nplane 9999.9 m"
+  print "plane waist 99999\nplane gouy 5999940 deg"
   for (cell = 0; cell < 99999; cell++) print "gap 0.1 m\nlens 0.1 m"
 }' > long.bench
 "$PROGRAM" long.bench long > table
 expect_whole_ppm long/side.ppm
 expect_whole_ppm long/plane-1.ppm
-grep -B 1 '^$' table | tail -n 2 | grep -q '^plane 1 .* 5999940\.00$'
+test "$(grep -B 3 '^$' table | tail -n 4 | grep -c '^plane [123]  *9999900 .* 5999940\.00$')" = 3
 tail -n 1 table | grep -Eq '^waist 99999 +yes +9999900 +1 +4964.6 +9999900 +1 +9999900 +1$'
