@@ -8,7 +8,34 @@ import ./stretch { Stretch }
 // `is_flat` says to show it as flat anyway.
 pub data Site { at: Meters, is_flat: Bool = false }
 
+// A typed plane is where it was typed. A found one is in a stretch, and for a waist it's at the
+// place in that waist's row.
+spec fn is_site_of(target: Target, site: Site, stretches: [Stretch]) -> Bool {
+  match target {
+    :place(at) => site.at == at and not site.is_flat
+    :waist(number) => 0 <= number < stretches.size
+      and stretches[number].waist_place() is some(at)
+      and site.at == at
+      and stretches[number].start <= at <= stretches[number].end
+      and site.is_flat == (at < stretches[number].end or number == stretches.size - 1)
+    :gouy(gouy) => not (gouy < 0)
+      and not site.is_flat
+      and any stretch in stretches { stretch.start <= site.at <= stretch.end }
+  }
+}
+
 pub fn sites(planes: [Plane], stretches: [Stretch]) -> List<Site> {
+  // Every plane keeps its number.
+  claim if succeeds {
+    result.size == planes.size
+      and every index, plane in planes { is_site_of(plane.target, result[index], stretches) }
+  }
+
+  // A typed plane is never the one that's refused.
+  claim if fails Refusal { line, .. } {
+    any plane in planes { plane.line == line and plane.target is not :place(_) }
+  }
+
   var sites = List<Site>()
   for plane in planes {
     site = find(plane.target, stretches) catch problem {
@@ -30,6 +57,9 @@ fn find(target: Target, stretches: [Stretch]) -> Site {
 }
 
 fn find_waist(number: Int, stretches: [Stretch]) -> Site {
+  // It's refused just when its row is missing, or says that it isn't reached.
+  claim succeeds == (stretches.get(number) is some(row) and row.has(row.waist_place()))
+
   last = stretches.size - 1
   stretch = stretches.get(number) else fail Problem.no_such_waist(last)
   place = stretch.waist_place()

@@ -3,12 +3,12 @@ import ./beam { Beam }
 import ./bench { Bench }
 import ./length { Length, Meters, longest }
 import ./precise { Precise }
-import ./tracing { Trace }
+import ./tracing { Stop, Trace }
 
 const nanometer: Meters = 0.000_000_001
 
 // `beam` is the beam at the start, and `end_gouy` is its Gouy phase at the end.
-pub data Stretch { start: Meters, end: Meters, beam: Beam, end_gouy: F64 }
+pub data Stretch { start: Meters, end: Meters, beam: Beam, end_gouy: F64 } where start <= end
 
 // A trace's floats are good for widths, but they'd misplace the waist of a wide, collimated beam:
 // by 2 nm where a 2 mm beam is expanded tenfold, and by 100 nm for a 5 mm one. So the stretches are
@@ -46,7 +46,15 @@ fn PreciseBeam.cross_stretch(edit self, wavelength: F64, start: Meters, end: Met
   Stretch { start, end, beam, end_gouy: @gouy.rounded }
 }
 
+spec fn lens_places(stops: [Stop]) -> [Meters] {
+  stops.filter(stop => stop.part is :lens(_)).map(stop => stop.at)
+}
+
 pub fn along(bench: Bench, path: Trace) -> List<Stretch> {
+  // The stretches run from the bench's start to its end, and meet just where the lenses stand.
+  claim result.map(stretch => stretch.start) == [0] + lens_places(path.stops)
+  claim result.map(stretch => stretch.end) == lens_places(path.stops) + [bench.layout.length]
+
   var beam = PreciseBeam {
     past_waist: in_picometers(-bench.waist_at),
     rayleigh_range: Precise(path.input.rayleigh_range).times(picometers_per_meter),
@@ -54,7 +62,11 @@ pub fn along(bench: Bench, path: Trace) -> List<Stretch> {
   }
 
   var stretches = List<Stretch>(), start: Meters = 0
-  for stop in path.stops {
+  for index, stop in path.stops {
+    invariant stretches.map(stretch => stretch.end) == lens_places(path.stops[..index])
+    invariant stretches.map(stretch => stretch.start) + [start]
+      == [0] + lens_places(path.stops[..index])
+
     :lens(focal_length) = stop.part else continue
     stretches.push(beam.cross_stretch(path.input.wavelength, start, stop.at))
     beam.cross_lens(in_picometers(focal_length))
@@ -78,6 +90,18 @@ pub fn Stretch.place(self, offset: F64) -> Length? {
 }
 
 fn Stretch.rounded(self, at: Meters) -> Meters {
+  // These distances are in picometers.
+  spec to_end = min((at.units - @start.units).abs(), (at.units - @end.units).abs())
+  spec moved = (result.units - at.units).abs()
+  claim if to_end <= 1000 {
+    (result == @start or result == @end) and moved == to_end
+  } else {
+    result.units % 1000 == 0 and moved <= 500
+  }
+
+  // Rounding takes nothing out of the stretch, and brings in only what's within a nanometer of it.
+  claim (@start <= result <= @end) == (@start.units - 1000 <= at.units <= @end.units + 1000)
+
   nearer_end = if at - @start <= @end - at { @start } else { @end }
   if (at - nearer_end).abs() <= nanometer { return nearer_end }
   Meters.units((at.units + nanometer.units / 2).floor_div(nanometer.units) * nanometer.units)
