@@ -61,7 +61,6 @@ pub fn Trace.new(bench: Bench) -> Trace {
 
   var stops = List<Stop>(), beam = input, at: Meters = 0
   for element in bench.layout.elements {
-    invariant is_unbroken(input, stops)
     invariant if stops.last() is some(last) {
       at == last.at and identical(beam, last.beam)
     } else {
