@@ -1,7 +1,7 @@
 # Notes
 
 ## Open questions about the spec
-There are none.
+- Should focal lengths keep all of their digits, as gaps do? They're rounded away from zero to a picometer, which can move a waist by more than the nanometer that's forgiven. In a 4f relay of `33.333333333333336 mm` lenses, a 0.05 mm waist comes out at the bench's end, but a 1 mm one falls 22 nm short of it. A miss on the other side would be refused. The rounding stays for now, since the old tables print it and mustn't change (rule 15).
 
 ## Rules that must always hold
 1. Each mode's accumulated Gouy phase is (m + n + 1) times the beam's, and the beam's never jumps or starts again at a lens.
@@ -16,7 +16,7 @@ There are none.
 10. A mode starts with the phase that its line gives, sign and all.
 11. A found plane's picture is the very one that I'd get by typing in its z.
 12. A row of the table of waists gives the least w, Wx and Wy that its beam has anywhere.
-13. A waist or a Gouy phase that's at the bench's end on paper is on the bench.
+13. A waist or a Gouy phase that's at the bench's end on paper is on the bench, where the lengths are whole picometers.
 14. A plane at a waist that doesn't exist or isn't reached, or at a Gouy phase that's negative or isn't reached, is refused by its line number before anything is drawn.
 15. A bench that ran before there was a table of waists gives the same first two tables, pictures and warnings.
 
