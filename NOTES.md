@@ -1,7 +1,7 @@
 # Notes
 
 ## Open questions about the spec
-- Should focal lengths keep all of their digits, as gaps do? They're rounded away from zero to a picometer, which can move a waist by more than the nanometer that's forgiven. In a 4f relay of `33.333333333333336 mm` lenses, a 0.05 mm waist comes out at the bench's end, but a 1 mm one falls 22 nm short of it. A miss on the other side would be refused. The rounding stays for now, since the old tables print it and mustn't change (rule 15).
+- What should a plane look like if its peak is over the `scale`? The ticket has every intensity plot end at the scale, but that would put pixels past the top of their bar (rule 5), and flatten the pattern that's read by it (rule 2). So that plane alone is drawn up to its own peak, as if there were no line, and can't be compared with the others by eye. Only its bar says so, since rule 7 allows no other warning. Would you rather have a warning, or have such a plane clipped?
 
 ## Rules that must always hold
 1. Each mode's accumulated Gouy phase is (m + n + 1) times the beam's, and the beam's never jumps or starts again at a lens.
@@ -19,6 +19,8 @@
 13. A waist or a Gouy phase that's at the bench's end on paper is on the bench, where the lengths are whole picometers.
 14. A plane at a waist that doesn't exist or isn't reached, or at a Gouy phase that's negative or isn't reached, is refused by its line number before anything is drawn.
 15. A bench that ran before there was a table of waists gives the same first two tables, pictures and warnings.
+16. The `scale` line changes no table, side view or phase plot.
+17. A bench without a `scale` line gives the same tables, pictures and warnings as before there was one.
 
 ## Other rules
 - A weight is an amplitude, so weights of 2 and 1 share the power 4 to 1.
@@ -27,7 +29,9 @@
 - A bench file is UTF-8, with plain spaces and hyphens. UTF-16, a Latin-1 µ, a no-break space and a typeset minus are refused by line number.
 - Weights are relative: the mix is scaled to one watt. A weight can't be negative, and at least one has to be more than 0.
 - A line ends with LF, CR LF or a bare CR, and one file may mix them.
-- A mode, the waist or the wavelength that's given twice is refused.
+- A mode, the waist, the wavelength or the scale that's given twice is refused.
+- A cross-section's intensity plot runs from 0 to the `scale`, or to its own peak if that's higher or there's no such line.
+- A scale is from 1e-30 to 1e30 as written, with all of its digits, and in `W/mm2` or `W/mm²`. Any other `scale` line, or a second one, is an unreadable line.
 - Only one problem is reported: the first unreadable line, or else the first negative gap, or else the gap that makes the bench too long, or else the first plane that's outside, or else a missing waist or mode, or else the first line where the beam is too wide, or else the first plane that can't be found.
 - A typed plane's place, the input waist's place, and the place where each gap ends, are rounded to the nearest picometer, with a half going up. Gaps are added up first, with all of their digits. Other lengths, and a waist's place that's negative, are rounded away from zero, to a picometer.
 - A place that the program works out is put at the nearer end of its stretch if it's within a nanometer of one, on either side, and is otherwise rounded to the nearest nanometer. That goes for `waist 0` too, and it comes before judging what's reached or `far`.
@@ -40,7 +44,7 @@
 - Steepness is judged after each lens, even one that's last on the bench, or that the next lens undoes at the same place.
 - The field varies as exp(i(ωt − kz)), so a Gouy phase adds to a mode's input phase. The phase plot leaves out kz and the wavefront's curvature.
 - Gouy phases in the table aren't wrapped at 360°. Input phases are.
-- In a cross-section, x runs to the right and y runs up. The phase plot is dimmed by the intensity, on the same scale as the plot beside it.
+- In a cross-section, x runs to the right and y runs up. The phase plot is dimmed by the intensity, as a share of that plane's own peak, whatever the `scale`.
 - In the side view, a lens's or a plane's label is left out if it would overlap the one before. One that's less than 8 pixels past the last line of its kind is only a tick above the plot, with no label.
 - The folder is made if it's missing. Pictures of the same names are replaced, unless one is the bench file. Other files are left alone, including the pictures of planes that an earlier run had.
 - The warning of old pictures goes by name alone, so it names a folder, a link or the bench file too, if that has such a name.
