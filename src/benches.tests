@@ -1,4 +1,9 @@
 // Kinds of bench for tests to generate.
+import math { pi }
+import ./bench
+import ./diffraction { Complex }
+import ./refusal { Refusal }
+import ./tracing { Trace }
 
 pub type Millimeters = Int where 1 <= it <= 2000
 
@@ -22,4 +27,30 @@ pub fn pairs_text(waist_at: Centimeters, pairs: Pairs) -> Text {
   }
 
   text
+}
+
+// Whether ray optics takes the beam's radius past 1,000 km, where a bench is refused.
+fn is_too_wide(waist_at: Centimeters, pairs: Pairs) -> Bool {
+  var slope = Complex { re: 0, im: 632.8e-9 / (pi * 0.0003) }
+  var height = Complex { re: 0.0003, im: 0 } - slope * (F64(waist_at) / 100)
+  for (focal_length, gap) in pairs {
+    if focal_length != 0 { slope -= height / (F64(focal_length) / 100) }
+    height += slope * (F64(gap.abs()) / 100)
+    if height.power().sqrt() > 1e6 { return true }
+  }
+
+  false
+}
+
+// Returns none for a bench whose beam grows too wide, which has to be refused.
+pub fn pairs_trace(waist_at: Centimeters, pairs: Pairs) -> Trace? {
+  setup = bench.parse(pairs_text(waist_at, pairs))
+  if not is_too_wide(waist_at, pairs) { return Trace(setup) }
+  expect Trace(setup) fails Refusal { problem: :beam_too_wide, .. }
+  none
+}
+
+test "six strong lenses can widen the beam until it's refused" {
+  expect pairs_trace(0, [(1, 7), (1, 58), (1, 58), (1, 58), (1, 58), (1, 58)]) is not none
+  expect pairs_trace(0, [(1, 8), (1, 58), (1, 58), (1, 58), (1, 58), (1, 58)]) is none
 }

@@ -1,5 +1,5 @@
 import ./bench as bench_file
-import ./benches { Cells, Centimeters, Pairs, cells_text, pairs_text }
+import ./benches { Cells, Centimeters, Pairs, cells_text, pairs_text, pairs_trace }
 import ./stretch as stretches
 import ./tracing { Trace }
 
@@ -87,7 +87,8 @@ test "on any bench, a Gouy phase is found where the beam passes it, or else it n
   degrees: Degrees,
 ) {
   bench = bench_file.parse("plane gouy {degrees} deg\n{pairs_text(waist_at, pairs)}")
-  (path, gouy) = (Trace(bench), F64(degrees).to_radians())
+  path = pairs_trace(waist_at, pairs) else return
+  gouy = F64(degrees).to_radians()
   found = sites(bench.layout.planes, stretches.along(bench, path)) catch refusal {
     expect refusal is Refusal { line: 1, problem: :gouy_not_reached(_) }
     expect path.beam_at(bench.layout.length).gouy < gouy

@@ -1,6 +1,6 @@
 import math { pi }
 import ./bench as bench_file
-import ./benches { Cells, Centimeters, Pairs, cells_text, pairs_text }
+import ./benches { Cells, Centimeters, Pairs, cells_text, pairs_text, pairs_trace }
 
 fn stretches_of(lines: Str) -> List<Stretch> {
   bench = bench_file.parse("mode 0 0 weight 1 phase 0 deg\n{lines}")
@@ -72,7 +72,7 @@ test "on any bench, each stretch has the beam that was traced through it" (
   pairs: Pairs,
 ) {
   bench = bench_file.parse(pairs_text(waist_at, pairs))
-  path = Trace(bench)
+  path = pairs_trace(waist_at, pairs) else return
   beams =
     [path.input].list() + path.stops.filter(stop => stop.part is :lens(_)).map(stop => stop.beam)
   stretches = along(bench, path)
