@@ -1,12 +1,15 @@
 // Reads a bench file.
-import decimal
+import decimal { Unbounded }
 import math { tau }
+import ./exposure { Scale }
 import ./layout { Element, FocalLength, Layout, Plane, Target }
 import ./length { Length, PositiveLength, Ruler }
 import ./mix { Mix, Mode, Order, Weight }
 import ./refusal { Keyword, Missing, Problem, Refusal }
 
 const helium_neon: PositiveLength = 0.000_000_632_8
+const least_scale = Unbounded.read("1e-30") else panic("it's a number")
+const greatest_scale = Unbounded.read("1e30") else panic("it's a number")
 
 pub data Bench {
   wavelength: PositiveLength,
@@ -15,6 +18,7 @@ pub data Bench {
   waist_line: Int,
   mix: Mix,
   layout: Layout,
+  scale: Scale?,  // For the cross-sections' intensity plots.
 }
 
 // What the lines so far have said.
@@ -27,6 +31,7 @@ type Draft {
   elements: List<Element> = [],
   planes: List<Plane> = [],
   ruler: Ruler = Ruler(),
+  scale: Scale? = none,
 }
 
 pub fn parse(text: Str) -> Bench {
@@ -43,7 +48,7 @@ pub fn parse(text: Str) -> Bench {
   (some(waist), some(waist_line)) = (draft.waist, draft.waist_line) else fail Missing.waist
   mix = Mix.of(draft.modes.values()) else fail Missing.light
   wavelength = draft.wavelength else helium_neon
-  Bench { wavelength, waist, waist_at: draft.waist_at, waist_line, mix, layout }
+  Bench { wavelength, waist, waist_at: draft.waist_at, waist_line, mix, layout, scale: draft.scale }
 }
 
 // A bare carriage return ends a line too, or a comment would run on over the next one.
@@ -77,6 +82,10 @@ fn Draft.add(edit self, line: Int, first_word: Str, arguments: [Str]) {
       @elements.push(Element { line, part: :lens(focal_length) })
     }
     :plane => @planes.push(Plane { line, target: read_target(arguments) })
+    :scale => {
+      if @scale is not none { fail Problem.repeated(keyword) }
+      @scale = read_scale(arguments) else fail Problem.bad_scale
+    }
   }
 }
 
@@ -136,6 +145,16 @@ fn read_gouy(arguments: [Str]) -> F64? {
   } else {
     radians
   }
+}
+
+fn read_scale(arguments: [Str]) -> Scale? {
+  [number, "W/mm2" | "W/mm²"] = arguments else return none
+  scale = try Scale.of(try number.to_float())
+
+  // A number that's a hair outside the range has the same float as the end that it's near.
+  written = try Unbounded.read(number)
+  if written.compare(least_scale) < 0 or written.compare(greatest_scale) > 0 { return none }
+  scale
 }
 
 fn read_gap(edit ruler: Ruler, arguments: [Str]) -> Length {

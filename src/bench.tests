@@ -290,3 +290,49 @@ test "a waist with a bad place is refused by its line" {
   expect parse("gap 1 m\nwaist {arguments}") fails Refusal(refusal)
     and refusal == Refusal { line: 2, problem }
 }
+
+expect parse(relay).scale is none
+
+test "a scale may be on any line, in either spelling, and is all that its line changes" {
+  (number, expected) = each(
+    ("4", 4.0),
+    ("+.25", 0.25),
+    ("1E2", 100.0),
+    ("1e-30", 1e-30),
+    ("0.00100e-27", 1e-30),
+    ("1.00000000000000000001e-30", 1e-30),
+    ("9.99999999999999999999e29", 1e30),
+    ("1000000000000000000000000000000", 1e30),
+  )
+  line = "scale {number} {each("W/mm2", "W/mm²")}  # for every run"
+  lines = relay.lines()
+  at = each(0..=lines.size)
+  (above, below) = (lines[..at].join("\n"), lines[at..].join("\n"))
+  expect parse("{above}\n{line}\n{below}")
+    == Bench { ..parse("{above}\n\n{below}"), scale: expected }
+}
+
+test "any other scale is an unreadable line, so it's named before a negative gap" {
+  arguments = each(
+    "",
+    "4",
+    "W/mm2",
+    "4W/mm2",
+    "4 W/cm2",
+    "4 w/mm2",
+    "4 W/mm^2",
+    "4 W/mm2 W/mm2",
+    "four W/mm2",
+    "nan W/mm2",
+    "inf W/mm2",
+    "0 W/mm2",
+    "-4 W/mm2",
+    "9e-31 W/mm2",
+    "2e30 W/mm2",
+    "9.99999999999999999999e-31 W/mm2",
+    "1000000000000000000000000000001 W/mm2",
+    "1e99999999999999999999 W/mm2",
+    "1e-99999999999999999999 W/mm2",
+  )
+  expect parse("gap -1 mm\nscale {arguments}") fails Refusal { line: 2, problem: :bad_scale }
+}

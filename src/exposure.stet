@@ -2,6 +2,9 @@
 
 pub type Intensity = F64 where 0 <= it <= F64.max_value()
 
+// The top that a bench file asks for, in watts per square millimeter.
+pub type Scale = Intensity where 1e-30 <= it <= 1e30
+
 // A place on a scale, from its bottom to its top.
 pub type Level = F64 where 0 <= it <= 1
 

@@ -78,7 +78,7 @@ test "a bad bench is refused by line number, and nothing is drawn" with scenario
     ("gap -5 mm", "a gap can't be negative"),
     ("plane 501 mm", "the plane is outside the bench, which runs from 0 to 500 mm"),
     ("lens 50", "expected a line such as `lens 100 mm`"),
-    ("mirror 5 mm", "a line begins with one of: wavelength, waist, mode, gap, lens, plane"),
+    ("mirror 5 mm", "a line begins with one of: wavelength, waist, mode, gap, lens, plane, scale"),
     ("gap five mm", "the length isn't a number"),
     ("gap 5 in", "a length's unit is nm, um, mm, cm or m"),
     ("gap 2e6 m", "a length can't be more than 1,000 km"),
@@ -91,6 +91,7 @@ test "a bad bench is refused by line number, and nothing is drawn" with scenario
     ("lens 0 mm", "a focal length can't be 0"),
     ("plane waist 0.5", "a waist's number is whole, and 0 or more, as in `plane waist 1`"),
     ("plane waist 2", "there's no such waist, as this bench's last is waist 1"),
+    ("scale 4", "a scale is a number from 1e-30 to 1e30, and then W/mm2 or W/mm²"),
   )
   with_bench("{focus}\n{line}", () => {
     expect run_command("bench out")
@@ -1009,4 +1010,48 @@ test "a found plane's picture is the one that typing in its z gives" with scenar
       expect read_file_bytes("found/{name}") == read_file_bytes("typed/{name}")
     }
   })
+}
+
+test "a bench with a scale is refused by the right line" with scenarios {
+  beam = "waist 0.5 mm\nmode 0 0 weight 1 phase 0 deg"
+  bad_scale = "a scale is a number from 1e-30 to 1e30, and then W/mm2 or W/mm²"
+  expect_refusal("{beam}\nscale 0 W/mm2\ngap 100 mm\nplane 50 mm\n", "line 3: {bad_scale}")
+  expect_refusal("{beam}\ngap 100 mm\nplane 50 mm\nscale 2e30 W/mm2\n", "line 5: {bad_scale}")
+  expect_refusal("{beam}\ngap -100 mm\nscale 400 W/cm2\nplane 0 mm\n", "line 4: {bad_scale}")
+  expect_refusal(
+    "scale 4 W/mm2\n{beam}\ngap 100 mm\nplane 50 mm\nscale 4 W/mm2\n",
+    "line 6: this scale was already given",
+  )
+  expect_refusal(
+    "scale 4 W/mm2\n{beam}\ngap 100 mm\nplane 101 mm\n",
+    "line 5: the plane is outside the bench, which runs from 0 to 100 mm",
+  )
+}
+
+test "a bench with no planes may have a scale" with scenarios {
+  text = """
+    waist 0.5 mm
+    mode 0 0 weight 1 phase 0 deg
+    gap 100 mm
+    lens 200 mm
+    gap 300 mm
+    scale 1e30 W/mm2
+    """
+  expect_tables(text, """
+            power  phase
+                %    deg
+    HG0,0  100.00   0.00
+
+                   z        w       Wx       Wy        R    Gouy   HG0,0
+                  mm       mm       mm       mm       mm     deg     deg
+    input          0      0.5      0.5      0.5     flat    0.00    0.00
+    gap 100 mm   100  0.50162  0.50162  0.50162    15504    4.61    4.61
+    lens 200 mm  100  0.50162  0.50162  0.50162  -202.61    4.61    4.61
+    gap 300 mm   400  0.26952  0.26952  0.26952   112.58  158.06  158.06
+
+             reached           z       w0      zR          zx       Wx          zy       Wy
+                              mm       mm      mm          mm       mm          mm       mm
+    waist 0      yes           0      0.5  1241.1           0      0.5           0      0.5
+    waist 1      yes  297.420099  0.08031   32.02  297.420099  0.08031  297.420099  0.08031
+    """)
 }

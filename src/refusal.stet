@@ -15,6 +15,7 @@ pub type Problem =
   | bad_weight
   | bad_phase
   | bad_waist_number
+  | bad_scale
   | zero_focal_length
   | negative_gap
   | bench_too_long
@@ -33,6 +34,7 @@ pub table Keyword | example: Str {
   gap             | "gap 200 mm"
   lens            | "lens 100 mm"
   plane           | "plane 150 mm"
+  scale           | "scale 4 W/mm2"
 }
 
 // Something that the file has to have, so there's no line to blame.
@@ -56,6 +58,7 @@ fn Problem.message(self) -> Text {
     :bad_weight => "a weight is a number that's 0 or more"
     :bad_phase => "a phase is a number, and then deg or rad"
     :bad_waist_number => "a waist's number is whole, and 0 or more, as in `plane waist 1`"
+    :bad_scale => "a scale is a number from 1e-30 to 1e30, and then W/mm2 or W/mm²"
     :zero_focal_length => "a focal length can't be 0"
     :negative_gap => "a gap can't be negative"
     :bench_too_long => "the bench can't be longer than 1,000 km"
