@@ -11,13 +11,16 @@ pub type Level = F64 where 0 <= it <= 1
 pub type Exposure { pub readonly intensities: List<Intensity>, pub readonly top: Intensity }
   claim every intensity in @intensities { intensity <= @top }
 
-pub fn Exposure.new(take intensities: List<Intensity>) -> Exposure {
+// The top is the bench's scale if it has one, unless an intensity would go past that.
+pub fn Exposure.new(take intensities: List<Intensity>, scale: Scale? = none) -> Exposure {
   claim identical(result.intensities, old intensities)
 
-  // The scale is no taller than it has to be.
-  claim result.top == 0 or any intensity in result.intensities { intensity == result.top }
+  // The scale is as tall as was asked, and otherwise no taller than it has to be.
+  claim result.top >= (scale else 0)
+  claim result.top == (scale else 0)
+    or any intensity in result.intensities { intensity == result.top }
 
-  var top: Intensity = 0
+  var top: Intensity = scale else 0
   for intensity in intensities {
     if intensity > top { top = intensity }
   }

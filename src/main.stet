@@ -51,14 +51,15 @@ claim before io.save(_, contents, _) {
 claim never uses files except [io.read, io.list_names, io.is_same_file, io.make_folders, io.save]
 claim never uses io.save except [save]
 
-// The picture that belongs under a name. A plane's shows the beam that's at that plane.
+// The picture that belongs under a name. A plane's shows the beam that's at that plane, on the
+// bench's scale.
 spec fn belongs(picture: Picture, name: Str, setup: Bench, path: Trace, planes: [Site]) -> Bool {
   (name == "side.ppm" and picture == side_view.draw(setup, path, planes))
     or any index, plane in planes {
       beam = path.beam_at(plane.at)
+      title = report.plane_title(index + 1, plane.at, beam)
       name == "plane-{index + 1}.ppm"
-        and picture
-          == section.draw(Pattern(setup.mix, beam), report.plane_title(index + 1, plane.at, beam))
+        and picture == section.draw(Pattern(setup.mix, beam), title, setup.scale)
     }
 }
 
@@ -128,7 +129,8 @@ fn run(options: Options) {
 
     beam = path.beam_at(plane.at)
     title = report.plane_title(index + 1, plane.at, beam)
-    save(section.draw(Pattern(setup.mix, beam), title), "plane-{index + 1}.ppm", options)
+    picture = section.draw(Pattern(setup.mix, beam), title, setup.scale)
+    save(picture, "plane-{index + 1}.ppm", options)
   }
 
   io.write_stdout(report.tables(setup, path, stretches, planes))

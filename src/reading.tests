@@ -87,7 +87,7 @@ fn Word.number(self) -> F64 {
 // The words in a line of text that's centered on row y.
 fn Image.words(self, left: Int, right: Int, y: Int) -> List<Word> {
   var words = List<Word>()
-  for (from, to, shape) in @shapes(Area { left, top: y - 9, width: right - left, height: 22 }) {
+  for (from, to, shape) in @shapes(Area { left, top: y - 9, width: right - left, height: 20 }) {
     if words.last() is none or from - words[words.size - 1].right >= font.width(" ") {
       words.push(Word { left: from, right: to, text: "" })
     }

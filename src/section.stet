@@ -1,7 +1,7 @@
 // The cross-section at a marked plane: intensity on the left, and phase on the right.
 import math { pi, tau }
 import ./chart { Span }
-import ./exposure { Exposure, Intensity }
+import ./exposure { Exposure, Intensity, Scale }
 import ./hermite
 import ./palette
 import ./pattern { Amplitude, Pattern }
@@ -35,19 +35,21 @@ fn expose(fields: [Amplitude], pattern: Pattern) -> Exposure {
   Exposure(fields.map(field => Intensity(field.power() / square_millimeters)))
 }
 
-pub fn draw(pattern: Pattern, title: Str) -> Picture {
+pub fn draw(pattern: Pattern, title: Str, scale: Scale? = none) -> Picture {
   fields = sample(pattern)
-  exposure = expose(fields, pattern)
+  to_peak = expose(fields, pattern)
+  to_scale = Exposure(to_peak.intensities, scale)
   var picture = Picture(phase_plot.right() + 120, phase_plot.bottom() + 64, chart.background)
   chart.label(edit picture, title, intensity_plot.left, 16)
 
-  picture.paint(intensity_plot, (column, row) => palette.heat(exposure.level(row * side + column)))
+  picture.paint(intensity_plot, (column, row) => palette.heat(to_scale.level(row * side + column)))
   draw_axes(edit picture, intensity_plot, pattern, "intensity (W/mm² for a 1 W beam)")
-  chart.color_bar(edit picture, intensity_plot, palette.heat, level => level * exposure.top)
+  chart.color_bar(edit picture, intensity_plot, palette.heat, level => level * to_scale.top)
 
+  // This ignores the scale, so that a dim plane's phase can still be read.
   picture.paint(phase_plot, (column, row) => {
     index = row * side + column
-    palette.hue(fields[index].phase(), exposure.level(index))
+    palette.hue(fields[index].phase(), to_peak.level(index))
   })
 
   draw_axes(edit picture, phase_plot, pattern, "phase (deg), less wavefront curvature")

@@ -83,3 +83,27 @@ test "the x axis of a tight focus has labels that can be told apart" {
   labels = image.text(0, intensity_plot.right(), intensity_plot.bottom() + 17)
   expect labels.words().all(word => word.to_float() is not none)
 }
+
+test "a Gaussian reads true by its own axes and bar, whether it's under the scale or over it" {
+  waist = each(3e-9, 1.0, 7e8)  // In millimeters.
+  peak = 2 / (pi * waist * waist)
+  scale = peak * each(0.01, 0.5, 0.998, 1.002, 3.0)
+  setup = bench.parse("waist {waist} mm\nmode 0 0 weight 1 phase 0 deg")
+  image = Image(draw(Pattern(setup.mix, Trace(setup).input), "", scale))
+  [plot, bar_frame, _, _] = image.frames() else panic("there are two plots, each with a bar")
+  (across, up, bar) = (image.bottom_axis(plot), image.left_axis(plot), image.bar(bar_frame))
+
+  top = if scale > peak { scale } else { peak }
+  expect top <= bar.top() < top + top / 999
+  for y in plot.top..plot.bottom() by 24 {
+    for x in plot.left..plot.right() by 24 {
+      expected = peak * (-2 * (across.value(x).hypot(up.value(y)) / waist).powi(2)).exp()
+      expect bar.value(image.get(x, y)).is_near(expected, top / 100)
+    }
+  }
+}
+
+test "a plane that's brighter than the scale is drawn as if there were none" {
+  pattern = pattern_at_end("")  // The peak is 0.63662.
+  expect draw(pattern, "", each(1e-30, 0.6366)).ppm() == draw(pattern, "").ppm()
+}
