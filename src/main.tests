@@ -1,10 +1,13 @@
 // These tests run the real main on a simulated machine.
+import crc
 import file_details
 import math { pi }
 import server/scenarios { CommandResult, read_file, read_file_bytes, run_command, write_file }
 import ./diffraction { Complex, position, samples, spacing }
+import ./font
 import ./hermite
 import ./length { Meters }
+import ./picture { Area }
 import ./reading { Image }
 
 const focus = """
@@ -1164,5 +1167,62 @@ test "only the planes that are over the scale keep their own tops, and there's n
     outcome = run_command("bench out")
     expect outcome.exit_code == 0 and outcome.stderr == ""
     expect intensity_tops("out") == [50, 77.73, 75.47, 50]
+  })
+}
+
+test "a bench without a scale has the pictures that it had before there was one" with scenarios {
+  with_bench(telephoto, () => {
+    expect run_command("bench out").stderr == ""
+    checksums = ["side", "plane-1", "plane-2", "plane-3", "plane-4"].map(name => {
+      crc.crc32(0, read_file_bytes("out/{name}.ppm") else panic("it's missing"))
+    })
+
+    expect checksums == [0x0a8b0f53, 0x6ff3349d, 0xcf95814d, 0x4454cd63, 0xdf73739f]
+  })
+}
+
+fn is_inside(area: Area, x: Int, y: Int) -> Bool {
+  area.left <= x < area.right() and area.top <= y < area.bottom()
+}
+
+// The scales have a bar's longest labels, and are at the ends of the range or between the peaks.
+test "a scale changes nothing but the intensity plots' colors and their bars' labels"
+    with scenarios {
+  text = each(Text(telephoto), Text("{tight_focus}\nplane 0 mm"))
+  scale = each("1e-30", "0.031234", "30", "1.2345e8", "9.8765e29", "1e30")
+  with_bench(text, () => {
+    write_file("other", "{text}\nscale {scale} W/mm2")
+    outcome = run_command("bench plain")
+    expect outcome.exit_code == 0 and run_command("other scaled") == outcome
+    expect read_file_bytes("scaled/side.ppm") == read_file_bytes("plain/side.ppm")
+
+    for name in ["plane-1.ppm", "plane-2.ppm"] {
+      (plain, scaled) = (saved_image("plain/{name}"), saved_image("scaled/{name}"))
+      [plot, bar, _, _] = plain.frames() else panic("there are two plots, each with a bar")
+      labels = Area {
+        left: bar.right() + 10,
+        top: bar.top - 7,
+        width: font.width("9.877e+29"),
+        height: bar.height + 14,
+      }
+
+      expect scaled.frames() == plain.frames()
+      for y in 0..plain.height {
+        for x in 0..plain.width {
+          if is_inside(plot, x, y) or is_inside(labels, x, y) { continue }
+          expect scaled.get(x, y) == plain.get(x, y)
+        }
+      }
+    }
+  })
+}
+
+test "the top label of the brightest plane is a scale that every plane fits" with scenarios {
+  with_bench(telephoto, () => {
+    expect run_command("bench plain").exit_code == 0
+    top = intensity_tops("plain").max_by(top => top) else panic("there are planes")
+    write_file("other", "{telephoto}\nscale {top} W/mm2")
+    expect run_command("other scaled").exit_code == 0
+    expect intensity_tops("scaled") == [top, top, top, top]
   })
 }

@@ -5,7 +5,7 @@ import ./chart { background }
 import ./font
 import ./picture { Area, Picture, Pixel }
 
-pub type Image { width: Int, height: Int, channels: List<u8> }
+pub type Image { pub readonly width: Int, pub readonly height: Int, channels: List<u8> }
 
 // Returns none unless the file is exactly its header and three bytes for each pixel.
 pub fn Image.of(file: [u8]) -> Image? {
