@@ -74,6 +74,16 @@ claim before save(picture, name, _) {
   }
 }
 
+// The scale changes no table or side view, and nothing that they're made from.
+pub proof fn scale_is_ignored(setup: Bench, other: Bench, path: Trace, planes: [Site]) {
+  require identical(other, Bench { ..setup, scale: other.scale })
+
+  claim identical(Trace(setup) catch _ { path }, Trace(other) catch _ { path })
+  claim report.tables(setup, path, stretch.along(setup, path), planes)
+    == report.tables(other, path, stretch.along(other, path), planes)
+  claim side_view.draw(setup, path, planes) == side_view.draw(other, path, planes)
+}
+
 fn save(picture: Picture, name: Str, options: Options) {
   // It saves this picture, under this name.
   claim if succeeds { io.save returned _ }
