@@ -7,7 +7,7 @@ Shows what a mix of Hermite–Gaussian laser modes looks like after a row of gap
 
 That saves these in the folder, and prints tables of widths, phases and waists.
 - `side.ppm` is the intensity along the bench, seen from the side (y) and from above (x), on one logarithmic scale. Lenses are blue lines, and marked planes are green dashes. A pixel is the mean over its height, at the middle of its column, so a focus that's smaller than a pixel looks dimmer than it is, or is missed. Mark a plane there to see it.
-- `plane-1.ppm`, `plane-2.ppm` and so on are the cross-sections, in the file's order. Each has the intensity on a linear scale, and the phase beside it. Each is zoomed to fit its own beam, so compare sizes by the axes.
+- `plane-1.ppm`, `plane-2.ppm` and so on are the cross-sections, in the file's order. Each has the intensity on a linear scale, and the phase beside it. Each is zoomed to fit its own beam, so compare sizes by the axes. The intensity runs up to that plane's own peak, unless the bench sets a `scale`.
 
 It exits with 1 if the bench is refused, and with 2 for a wrong command line or a file that can't be read or written.
 
@@ -35,12 +35,17 @@ These are in the folder, and have the names of planes that this bench doesn't ha
     plane 300 mm                      # a cross-section, this far from the start
     plane waist 1                     # another, at the z of that row of the table of waists
     plane gouy 90 deg                 # another, where the beam's Gouy phase is this, in deg or rad
+    scale 40 W/mm2                    # optional: the top of the cross-sections' intensity plots
 
-Lengths are in `nm`, `um`, `mm`, `cm` or `m`, with a space before the unit.
+Lengths are in `nm`, `um`, `mm`, `cm` or `m`, with a space before the unit. Focal lengths are rounded to a picometer.
 
 The waist's place is where the input beam would have its waist, were no lens in its way. It may be negative or past the bench's end. The bench still starts at z = 0, where the modes have their given phases, and Gouy phases count from there.
 
 A plane that the program finds is numbered with the rest, in the file's order. `plane waist N` has an R of `flat`, unless the next lens stands there, when it shows the beam after the lens. It's refused if that waist doesn't exist or isn't reached. The phase in `plane gouy` counts from the input and isn't wrapped at 360°. It's refused if it's negative or isn't reached.
+
+A `scale` puts the cross-sections' intensities on one scale, for the usual 1 W beam, so that planes and runs can be compared by eye. It's from 1e-30 to 1e30, in `W/mm2` or `W/mm²`, and may be given once, on any line. It changes no table, side view or phase plot.
+
+**Nothing is clipped.** A plane that's brighter than the scale is drawn up to its own peak, with no warning, so check that the bars end at the same value before you compare colors. The highest of the bars' top labels is a scale that every plane fits.
 
 ## The tables
 
@@ -71,7 +76,7 @@ Places count from the bench's start, and one that's more than 1,000 km from it i
 **Proved, and where each proof stops**
 - A bench with a negative gap is refused by the line of the first one. On any other bench of up to 1,000 km, the first typed plane that's outside is refused by its line, and the check refuses nothing else. Nothing is drawn or saved until the bench has been read and traced, and its planes found, without a refusal. Reading the file's text into lengths, modes and line numbers is only tested. So is tracing's own refusal, of a beam that grows too wide.
 - Every file that's saved is exactly its PPM header plus three bytes for each pixel of the width and height that it states. It's synced, and it's only saved after a check that it isn't the bench file.
-- A run that succeeds has saved the side view and a cross-section of every plane. Each cross-section is drawn and titled from the beam at the plane of its own number. What the drawing makes of that beam is only tested.
+- A run that succeeds has saved the side view and a cross-section of every plane. Each cross-section is drawn and titled from the beam at the plane of its own number, and is given the bench's `scale`. What the drawing makes of that beam is only tested.
 - A cross-section depends on its plane only by its number and its z, so a found plane's is the one that a typed plane there would get. A typed plane stays where it was typed.
 - The stretches run from the bench's start to its end, and meet just where the lenses stand. A plane at a waist is at the place that's worked out for that waist, and is refused just when there's no such waist or that place is outside its stretch. It's marked as flat unless the next lens is there. A plane at a Gouy phase is inside a stretch, and a negative phase is never accepted. Working out the places, the sizes and which phases are reached, which line is named, and printing the table are only tested.
 - A place that's been worked out to the picometer goes to the nearer end of its stretch if that's within a nanometer, and otherwise to the nearest nanometer. So rounding never takes a place out of its stretch.
@@ -79,10 +84,12 @@ Places count from the bench's start, and one that's more than 1,000 km from it i
 - A mode's Gouy phase is (m + n + 1) times the beam's, and every mode that has any weight enters a pattern once, turned by that and by its input phase. Scaling the file's modes to one watt, adding them up into a field, and printing their phases are only tested.
 - A run that's refused or fails prints no warning. Which warnings a run that succeeds prints is only tested.
 - The only changes to the disk are making the folder and saving this bench's pictures, so nothing is deleted. A picture does replace a file of the same name.
-- The top of a scale is the greatest intensity that's put on it, so none goes past it. The colors and the bar's labels are only tested. The colors get steadily brighter, up to white, and the top label is rounded up to four digits.
+- The tracing, the tables and the side view are the same whatever the `scale`. Reading that line, and that it leaves the phase plots alone, are only tested.
+- The top of a scale is the greatest intensity that's put on it, or the top that was asked for if that's higher, so none goes past it. That the intensity plots are the ones that ask for the bench's `scale`, the colors and the bar's labels are only tested. The colors get steadily brighter, up to white, and the top label is rounded up to four digits.
 
 **Only tested**
 - The saved pictures are read back as a person would read them, by their own ticks, labels and color bars. At four planes of a mix of six modes, their intensities and phases match a direct Huygens–Fresnel integral that knows nothing of Gouy phases, to within 2.5% of the peak and 3°. On the side view's logarithmic scale, a pixel's true value has to lie between the labels around its color, give or take 5% and three rows of the bar. A plain Gaussian is read back too, at waists from far under a micrometer to many meters.
+- A Gaussian reads true by its own bar whether it's under the `scale` or over it. On two benches, scales across the whole range change only the intensity plots' colors and their bars' labels. One bench without the line has pictures with the same checksums as before there was one.
 - The field, the widths and the side view's intensities match that integral more closely, on four other benches. It stops at order 3, so orders up to 100 are tested by a spot that's far off the axis, which has to keep its shape and follow its ray.
 - The beam's radius, curvature and Gouy phase match ray optics on generated benches of up to eight elements. Rounding can show in the table, mostly in R, where a beam is many meters wide or too steep for paraxial optics. A 50 mm waist at 193 nm, through a 25 mm lens, has an R of 24.996 mm at the focal plane, where it should have 25.
 - A beam that arrives converging or spreading matches that integral, and ray optics too.
