@@ -74,18 +74,31 @@ Places count from the bench's start, and one that's more than 1,000 km from it i
 ## How it's checked
 
 **Proved, and where each proof stops**
-- A bench with a negative gap is refused by the line of the first one. On any other bench of up to 1,000 km, the first typed plane that's outside is refused by its line, and the check refuses nothing else. Nothing is drawn or saved until the bench has been read and traced, and its planes found, without a refusal. Reading the file's text into lengths, modes and line numbers is only tested. So is tracing's own refusal, of a beam that grows too wide.
-- Every file that's saved is exactly its PPM header plus three bytes for each pixel of the width and height that it states. It's synced, and it's only saved after a check that it isn't the bench file.
-- A run that succeeds has saved the side view and a cross-section of every plane. Each cross-section is drawn and titled from the beam at the plane of its own number, and is given the bench's `scale`. What the drawing makes of that beam is only tested.
-- A cross-section depends on its plane only by its number and its z, so a found plane's is the one that a typed plane there would get. A typed plane stays where it was typed.
-- The stretches run from the bench's start to its end, and meet just where the lenses stand. A plane at a waist is at the place that's worked out for that waist, and is refused just when there's no such waist or that place is outside its stretch. It's marked as flat unless the next lens is there. A plane at a Gouy phase is inside a stretch, and a negative phase is never accepted. Working out the places, the sizes and which phases are reached, which line is named, and printing the table are only tested.
-- A place that's been worked out to the picometer goes to the nearer end of its stretch if that's within a nanometer, and otherwise to the nearest nanometer. So rounding never takes a place out of its stretch.
-- The beam starts as far from its waist as the bench says, with no Gouy phase, and goes through every element once, in order, each time carrying on from the last. Its Gouy phase is the same on both sides of a lens. The beam at a plane has been through just the elements that end at or before it. The formulas for a gap and a lens, including the phase that a gap adds, are only tested.
-- A mode's Gouy phase is (m + n + 1) times the beam's, and every mode that has any weight enters a pattern once, turned by that and by its input phase. Scaling the file's modes to one watt, adding them up into a field, and printing their phases are only tested.
-- A run that's refused or fails prints no warning. Which warnings a run that succeeds prints is only tested.
+
+The proofs start from the lengths, modes and line numbers that were read from the file, and stop short of the optics and the display. So reading the file, the formulas for gaps, lenses and fields, drawing the pictures, and the tables and messages that are printed are only tested.
+
+Refusals and files
+- A bench with a negative gap is refused by the line of the first one. On any other bench of up to 1,000 km, the first typed plane that's outside is refused by its line. That check refuses nothing else. Refusing a beam that grows too wide is only tested.
+- Nothing is drawn or saved until the bench has been read and traced, and its planes found, without a refusal.
+- A run that's refused or fails prints no warning. The warnings of a run that succeeds are only tested.
+- A run that succeeds has saved the side view and a cross-section of every plane. Joining the folder and a picture's name into a path is only tested.
+- Every saved file is exactly its PPM header plus three bytes for each pixel of the width and height that it states. It's synced to the disk, and is only saved after a check that it isn't the bench file.
 - The only changes to the disk are making the folder and saving this bench's pictures, so nothing is deleted. A picture does replace a file of the same name.
-- The tracing, the tables and the side view are the same whatever the `scale`. Reading that line, and that it leaves the phase plots alone, are only tested.
-- The top of a scale is the greatest intensity that's put on it, or the top that was asked for if that's higher, so none goes past it. That the intensity plots are the ones that ask for the bench's `scale`, the colors and the bar's labels are only tested. The colors get steadily brighter, up to white, and the top label is rounded up to four digits.
+
+The beam
+- The beam starts as far from its waist as the bench says, with no Gouy phase, and goes through every element once, in order. Its Gouy phase is the same on both sides of a lens. The waists and the found planes' places come from a second, more precise tracing, which is only tested.
+- Each cross-section is drawn and titled from the beam at its own plane, which has been through just the elements that end at or before it. That each column of the side view shows the beam at its own z is only tested.
+- A mode's Gouy phase is (m + n + 1) times the beam's. Every mode that has any weight is in the pattern once, with that phase added to its input phase. Scaling the weights to one watt is only tested.
+
+Planes and waists
+- A typed plane stays where it was typed. A found plane gets the same picture as a typed one with the same number and z.
+- The stretches run from the bench's start to its end, and meet just where the lenses stand.
+- If a plane at a waist is accepted, then that waist exists and is reached, and the plane is at the place that was worked out for it. If a plane at a Gouy phase is accepted, then the phase isn't negative, and the plane is on the bench. That these places are right, and that no such plane is wrongly refused, are only tested.
+- Rounding takes a place to the nearer end of its stretch if that's within a nanometer, and otherwise to the nearest nanometer. So it never takes a place out of its stretch. That every worked-out place gets this rounding is only tested.
+
+Scales
+- The `scale` line's value changes no table or side view. That it leaves the phase plots alone is only tested.
+- A picture's scale runs up to its peak, or to the top that's asked for if that's higher, so no intensity goes past it. That the intensity plots ask for the bench's `scale`, and that the colors and the bars' labels match the scale, are only tested.
 
 **Only tested**
 - The saved pictures are read back as a person would read them, by their own ticks, labels and color bars. At four planes of a mix of six modes, their intensities and phases match a direct Huygens–Fresnel integral that knows nothing of Gouy phases, to within 2.5% of the peak and 3°. On the side view's logarithmic scale, a pixel's true value has to lie between the labels around its color, give or take 5% and three rows of the bar. A plain Gaussian is read back too, at waists from far under a micrometer to many meters.
@@ -97,7 +110,8 @@ Places count from the bench's start, and one that's more than 1,000 km from it i
 - On generated benches, a plane at a Gouy phase is within a nanometer of where the beam has that phase, and is refused only if the beam never does.
 - A waist or a phase that's at the bench's end on paper is exactly there, on generated relays and beam expanders, and after 99,999 lenses. For that, the stretches are traced with about 32 digits. Phases have only about 15, so zx, zy and a plane at a Gouy phase can be off by more than a nanometer where a beam is around a meter wide or more. A focal length with digits finer than a picometer is rounded, which can also move a wide beam's waist by more than that.
 - The side view keeps all of the light, and shows the beam in every column, even at a focus that's far thinner than a pixel. However crowded the lenses and planes are, their marks cover at most two of any eight columns.
-- A bar's top label is never under its brightest pixel, and the labels of a bottom axis don't run together.
+- The colors get steadily brighter, up to white. A bar's top label is rounded up to four digits, so it's never under its brightest pixel.
+- The labels of a bottom axis don't run together.
 - A plane and the end of each gap are at the nearest picometer, even a hair to one side of a half. So a plane that's at the end of a gap on paper is there on the bench too.
 - A mode starts with the phase that its line gives, of either sign and in either unit, and an off-center spot swings the way that the sign says.
 - The steep warning names the line that ray optics does, on generated benches of up to six elements, and the limit is tried from both sides at orders up to 100.
