@@ -1,7 +1,7 @@
 # Notes
 
 ## Open questions about the spec
-- What should a plane look like if its peak is over the `scale`? The ticket has every intensity plot end at the scale, but that would put pixels past the top of their bar (rule 5), and flatten the pattern that's read by it (rule 2). So that plane alone is drawn up to its own peak, as if there were no line, and can't be compared with the others by eye. Only its bar says so, since rule 7 allows no other warning. Would you rather have a warning, or have such a plane clipped?
+- Should a `scale` be allowed over 1e30? The warning of planes that are brighter than the scale gives a value to type in, but a focus that's under 1e-15 mm wide has a peak over 1e30 W/mm², and that value is then refused. It's still given as its bar has it. Such a beam is always warned of as too steep, too.
 
 ## Rules that must always hold
 1. Each mode's accumulated Gouy phase is (m + n + 1) times the beam's, and the beam's never jumps or starts again at a lens.
@@ -10,7 +10,7 @@
 4. Every PPM file is exactly its header plus three bytes per pixel of its stated width and height, even after a power cut.
 5. No pixel is brighter than the top of that picture's own scale.
 6. The beam never vanishes from the side view, however tightly it's focused, and however many lenses or planes are marked.
-7. A run that succeeds warns just when the beam is too steep or old pictures remain, and otherwise leaves standard error empty.
+7. A run that succeeds warns just when the beam is too steep, old pictures remain, or a plane is brighter than my scale. Otherwise it leaves standard error empty.
 8. A plane and the end of a gap that round to the same picometer are at the same place.
 9. Nothing in my folder is deleted.
 10. A mode starts with the phase that its line gives, sign and all.
@@ -21,6 +21,7 @@
 15. A bench that ran before there was a table of waists gives the same first two tables, pictures and warnings.
 16. The `scale` line changes no table, side view or phase plot.
 17. A bench without a `scale` line gives the same tables, pictures and warnings as before there was one.
+18. If I set a scale and no picture is named as brighter, every cross-section's intensity plot ends at my scale.
 
 ## Other rules
 - A weight is an amplitude, so weights of 2 and 1 share the power 4 to 1.
@@ -31,6 +32,7 @@
 - A line ends with LF, CR LF or a bare CR, and one file may mix them.
 - A mode, the waist, the wavelength or the scale that's given twice is refused.
 - A cross-section's intensity plot runs from 0 to the `scale`, or to its own peak if that's higher or there's no such line.
+- A plane is brighter than the `scale` if its brightest pixel is, so a peak that equals the scale isn't over it. That's judged by the values themselves, and not by the bars' four-digit labels.
 - A scale is from 1e-30 to 1e30 as written, with all of its digits, and in `W/mm2` or `W/mm²`. Any other `scale` line, or a second one, is an unreadable line.
 - Only one problem is reported: the first unreadable line, or else the first negative gap, or else the gap that makes the bench too long, or else the first plane that's outside, or else a missing waist or mode, or else the first line where the beam is too wide, or else the first plane that can't be found.
 - A typed plane's place, the input waist's place, and the place where each gap ends, are rounded to the nearest picometer, with a half going up. Gaps are added up first, with all of their digits. Other lengths, and a waist's place that's negative, are rounded away from zero, to a picometer.
