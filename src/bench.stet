@@ -11,6 +11,9 @@ const helium_neon: PositiveLength = 0.000_000_632_8
 const least_scale = Unbounded.read("1e-30") else panic("it's a number")
 const greatest_scale = Unbounded.read("1e30") else panic("it's a number")
 
+// The top of the cross-sections' intensity plots, and the line that sets it.
+pub data ScaleLine { line: Int, top: Scale }
+
 pub data Bench {
   wavelength: PositiveLength,
   waist: PositiveLength,
@@ -18,7 +21,7 @@ pub data Bench {
   waist_line: Int,
   mix: Mix,
   layout: Layout,
-  scale: Scale?,  // For the cross-sections' intensity plots.
+  scale: ScaleLine?,
 }
 
 // What the lines so far have said.
@@ -31,7 +34,7 @@ type Draft {
   elements: List<Element> = [],
   planes: List<Plane> = [],
   ruler: Ruler = Ruler(),
-  scale: Scale? = none,
+  scale: ScaleLine? = none,
 }
 
 pub fn parse(text: Str) -> Bench {
@@ -84,7 +87,7 @@ fn Draft.add(edit self, line: Int, first_word: Str, arguments: [Str]) {
     :plane => @planes.push(Plane { line, target: read_target(arguments) })
     :scale => {
       if @scale is not none { fail Problem.repeated(keyword) }
-      @scale = read_scale(arguments) else fail Problem.bad_scale
+      @scale = ScaleLine { line, top: read_scale(arguments) else fail Problem.bad_scale }
     }
   }
 }

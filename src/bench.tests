@@ -307,9 +307,9 @@ test "a scale may be on any line, in either spelling, and is all that its line c
   line = "scale {number} {each("W/mm2", "W/mm²")}  # for every run"
   lines = relay.lines()
   at = each(0..=lines.size)
-  (above, below) = (lines[..at].join("\n"), lines[at..].join("\n"))
-  expect parse("{above}\n{line}\n{below}")
-    == Bench { ..parse("{above}\n\n{below}"), scale: expected }
+  (above, below) = (lines[..at].map(text => "{text}\n").join(""), lines[at..].join("\n"))
+  expect parse("{above}{line}\n{below}")
+    == Bench { ..parse("{above}\n{below}"), scale: ScaleLine { line: at + 1, top: expected } }
 }
 
 test "any other scale is an unreadable line, so it's named before a negative gap" {

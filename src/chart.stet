@@ -106,8 +106,13 @@ fn rounded_up(value: F64) -> F64 {
   F64.from_decimal(digits.ceil_div(10.pow(dropped)), power + dropped)
 }
 
+fn bar_label(value: F64) -> Text { printf.format_double(value, 'g', bar_digits) }
+
+// A bar's top label is rounded up, so that no pixel is over it.
+pub fn top_label(top: F64) -> Text { bar_label(rounded_up(top)) }
+
 // Draws a bar to the right of a plot. `shade` and `value` give the color and the label at each
-// level, and its top row is level 1. The top label is rounded up, so that no pixel is over it.
+// level, and its top row is level 1.
 pub fn color_bar(
   edit picture: Picture,
   plot: Area,
@@ -120,8 +125,7 @@ pub fn color_bar(
   for quarter in 0..=4 {
     y = bar.bottom() - 1 - quarter * (bar.height - 1) / 4
     picture.fill(Area { left: bar.right(), top: y, width: tick_length, height: 1 }, rule)
-    stated = if quarter == 4 { rounded_up(value(1)) } else { value(F64(quarter) / 4) }
-    text = printf.format_double(stated, 'g', bar_digits)
+    text = if quarter == 4 { top_label(value(1)) } else { bar_label(value(F64(quarter) / 4)) }
     label(edit picture, text, bar.right() + label_offset, y - font.digit_height / 2)
   }
 }

@@ -59,7 +59,7 @@ spec fn belongs(picture: Picture, name: Str, setup: Bench, path: Trace, planes: 
       beam = path.beam_at(plane.at)
       title = report.plane_title(index + 1, plane.at, beam)
       name == "plane-{index + 1}.ppm"
-        and picture == section.draw(Pattern(setup.mix, beam), title, setup.scale)
+        and picture == section.draw(Pattern(setup.mix, beam), title, setup.scale?.top).picture
     }
 }
 
@@ -139,7 +139,7 @@ fn run(options: Options) {
 
     beam = path.beam_at(plane.at)
     title = report.plane_title(index + 1, plane.at, beam)
-    picture = section.draw(Pattern(setup.mix, beam), title, setup.scale)
+    picture = section.draw(Pattern(setup.mix, beam), title, setup.scale?.top).picture
     save(picture, "plane-{index + 1}.ppm", options)
   }
 

@@ -35,7 +35,10 @@ fn expose(fields: [Amplitude], pattern: Pattern) -> Exposure {
   Exposure(fields.map(field => Intensity(field.power() / square_millimeters)))
 }
 
-pub fn draw(pattern: Pattern, title: Str, scale: Scale? = none) -> Picture {
+// `top` is where the picture's intensity plot ends.
+pub data Section { picture: Picture, top: Intensity }
+
+pub fn draw(pattern: Pattern, title: Str, scale: Scale? = none) -> Section {
   fields = sample(pattern)
   to_peak = expose(fields, pattern)
   to_scale = Exposure(to_peak.intensities, scale)
@@ -60,7 +63,7 @@ pub fn draw(pattern: Pattern, title: Str, scale: Scale? = none) -> Picture {
     level => level * 360 - 180,
   )
 
-  picture
+  Section { picture, top: to_scale.top }
 }
 
 fn draw_axes(edit picture: Picture, plot: Area, pattern: Pattern, heading: Str) {

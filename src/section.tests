@@ -10,7 +10,7 @@ fn pattern_at_end(text: Str) -> Pattern {
   Pattern(setup.mix, Trace(setup).beam_at(setup.layout.length))
 }
 
-fn picture_at_end(text: Str) -> Picture { draw(pattern_at_end(text), "") }
+fn picture_at_end(text: Str) -> Picture { draw(pattern_at_end(text), "").picture }
 
 // The pixel that's this far right of the beam's axis, and this far above it.
 fn pixel_at(picture: Picture, plot: Area, right: Int, up: Int) -> Pixel {
@@ -20,7 +20,7 @@ fn pixel_at(picture: Picture, plot: Area, right: Int, up: Int) -> Pixel {
 test "the top of a Gaussian's scale is 2 / (pi w^2), on the axis" {
   pattern = pattern_at_end("")
   expect expose(sample(pattern), pattern).top.is_near(2 / pi, 1e-12)
-  expect pixel_at(draw(pattern, ""), intensity_plot, 0, 0) == palette.heat(1)
+  expect pixel_at(draw(pattern, "").picture, intensity_plot, 0, 0) == palette.heat(1)
 }
 
 test "a lobe that's to the right or above swaps sides after half a turn of Gouy phase" {
@@ -45,7 +45,7 @@ test "the phase plot shows a quarter turn between two modes as opposite hues" {
 test "a Gaussian that's read by the picture's own axes and bar has its true width and peak" {
   waist = each(3e-9, 0.02, 1.0, 7e8)  // In millimeters.
   setup = bench.parse("waist {waist} mm\nmode 0 0 weight 1 phase 0 deg")
-  image = Image(draw(Pattern(setup.mix, Trace(setup).input), ""))
+  image = Image(draw(Pattern(setup.mix, Trace(setup).input), "").picture)
   [plot, bar_frame, _, _] = image.frames() else panic("there are two plots, each with a bar")
   (across, up, bar) = (image.bottom_axis(plot), image.left_axis(plot), image.bar(bar_frame))
 
@@ -60,7 +60,7 @@ test "a Gaussian that's read by the picture's own axes and bar has its true widt
 }
 
 test "each plot says what it shows, and in what units" {
-  image = Image(draw(pattern_at_end(""), "plane 7"))
+  image = Image(draw(pattern_at_end(""), "plane 7").picture)
   expect image.title() == "plane 7"
   for (plot, heading) in [
     (intensity_plot, "y (mm) intensity (W/mm² for a 1 W beam)"),
@@ -73,13 +73,13 @@ test "each plot says what it shows, and in what units" {
 
 test "the brightest pixel isn't over the top that the bar states" {
   setup = bench.parse("waist 0.79778 mm\nmode 0 0 weight 1 phase 0 deg")  // The peak is 1.00026.
-  image = Image(draw(Pattern(setup.mix, Trace(setup).input), ""))
+  image = Image(draw(Pattern(setup.mix, Trace(setup).input), "").picture)
   expect image.bar(image.frames()[1]).top() >= 2 / (pi * 0.79778 * 0.79778)
 }
 
 test "the x axis of a tight focus has labels that can be told apart" {
   setup = bench.parse("wavelength 266 nm\nwaist 0.28 um\nmode 0 0 weight 1 phase 0 deg")
-  image = Image(draw(Pattern(setup.mix, Trace(setup).input), ""))
+  image = Image(draw(Pattern(setup.mix, Trace(setup).input), "").picture)
   labels = image.text(0, intensity_plot.right(), intensity_plot.bottom() + 17)
   expect labels.words().all(word => word.to_float() is not none)
 }
@@ -89,12 +89,14 @@ test "a Gaussian reads true by its own axes and bar, whether it's under the scal
   peak = 2 / (pi * waist * waist)
   scale = peak * each(0.01, 0.5, 0.998, 1.002, 3.0)
   setup = bench.parse("waist {waist} mm\nmode 0 0 weight 1 phase 0 deg")
-  image = Image(draw(Pattern(setup.mix, Trace(setup).input), "", scale))
+  drawn = draw(Pattern(setup.mix, Trace(setup).input), "", scale)
+  image = Image(drawn.picture)
   [plot, bar_frame, _, _] = image.frames() else panic("there are two plots, each with a bar")
   (across, up, bar) = (image.bottom_axis(plot), image.left_axis(plot), image.bar(bar_frame))
 
   top = if scale > peak { scale } else { peak }
   expect top <= bar.top() < top + top / 999
+  expect drawn.top.is_near(top, top * 1e-12)
   for y in plot.top..plot.bottom() by 24 {
     for x in plot.left..plot.right() by 24 {
       expected = peak * (-2 * (across.value(x).hypot(up.value(y)) / waist).powi(2)).exp()
@@ -105,5 +107,5 @@ test "a Gaussian reads true by its own axes and bar, whether it's under the scal
 
 test "a plane that's brighter than the scale is drawn as if there were none" {
   pattern = pattern_at_end("")  // The peak is 0.63662.
-  expect draw(pattern, "", each(1e-30, 0.6366)).ppm() == draw(pattern, "").ppm()
+  expect draw(pattern, "", each(1e-30, 0.6366)).picture.ppm() == draw(pattern, "").picture.ppm()
 }
