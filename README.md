@@ -23,6 +23,10 @@ Don't trust the widths and pictures from that point of the bench on. The beam's 
 
 These are in the folder, and have the names of planes that this bench doesn't have. They're in order of number, and none is deleted. A name that the program never gives, such as `plane-02.ppm` or `plane-0.ppm`, is passed over. This warning comes second, and is left out if the folder can't be listed.
 
+    beam-modes: line 3: warning: brighter than the scale, up to 392.3 W/mm2: plane-1.ppm, plane-2.ppm
+
+These pictures' peaks are over the `scale` on that line, so each is drawn up to its own peak, and its colors can't be compared with the others'. They're in order of number. The value is the highest of their bars' top labels, and every plane fits if you type it in as the scale. This warning comes last.
+
 ## The bench file
 
     wavelength 1064 nm                # optional, and 632.8 nm if it's left out
@@ -45,7 +49,7 @@ A plane that the program finds is numbered with the rest, in the file's order. `
 
 A `scale` puts the cross-sections' intensities on one scale, for the usual 1 W beam, so that planes and runs can be compared by eye. It's from 1e-30 to 1e30, in `W/mm2` or `W/mm²`, and may be given once, on any line. It changes no table, side view or phase plot.
 
-**Nothing is clipped.** A plane that's brighter than the scale is drawn up to its own peak, with no warning, so check that the bars end at the same value before you compare colors. The highest of the bars' top labels is a scale that every plane fits.
+**Nothing is clipped.** A plane that's brighter than the scale is drawn up to its own peak, and the run warns of it. If no picture is named as brighter, every intensity plot ends at the scale.
 
 ## The tables
 

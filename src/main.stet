@@ -3,8 +3,11 @@ import cli
 import io
 import system
 import ./bench { Bench }
+import ./chart
+import ./exposure { Intensity }
 import ./finding { Site }
 import ./leftovers
+import ./overexposure
 import ./paraxial
 import ./pattern { Pattern }
 import ./picture { Picture }
@@ -103,16 +106,25 @@ fn save(picture: Picture, name: Str, options: Options) {
   io.save(file, picture.ppm())
 }
 
-fn print_warnings(setup: Bench, path: Trace, folder: Path) {
+// `tops` has where each cross-section's intensity plot ends.
+fn print_warnings(setup: Bench, path: Trace, tops: [Intensity], folder: Path) {
   if paraxial.first_steep_line(setup, path) is some(line) {
     io.print_error("beam-modes: line {line}: warning: the beam is too steep for paraxial optics")
   }
 
   // The pictures are saved by now, so a folder that can't be listed doesn't fail the run.
-  names = io.list_names(folder) catch _ { return }
+  names = io.list_names(folder) catch _ { [] }
   old_pictures = leftovers.among(names, setup.layout.planes.size)
   if not old_pictures.is_empty() {
     io.print_error("beam-modes: warning: not from this bench: {old_pictures.join(", ")}")
+  }
+
+  if setup.scale is some(scale) and overexposure.among(tops, scale.top) is some(over) {
+    pictures = over.numbers.map(number => "plane-{number}.ppm").join(", ")
+    io.print_error(
+      "beam-modes: line {scale.line}: warning: brighter than the scale, "
+        + "up to {chart.top_label(over.highest)} W/mm2: {pictures}"
+    )
   }
 }
 
@@ -134,17 +146,19 @@ fn run(options: Options) {
 
   io.make_folders(options.folder.path())
   save(side_view.draw(setup, path, planes), "side.ppm", options)
+  var tops = List<Intensity>()
   for index, plane in planes {
     invariant every done in 0..index { save(name: "plane-{done + 1}.ppm") returned _ }
 
     beam = path.beam_at(plane.at)
     title = report.plane_title(index + 1, plane.at, beam)
-    picture = section.draw(Pattern(setup.mix, beam), title, setup.scale?.top).picture
-    save(picture, "plane-{index + 1}.ppm", options)
+    drawn = section.draw(Pattern(setup.mix, beam), title, setup.scale?.top)
+    save(drawn.picture, "plane-{index + 1}.ppm", options)
+    tops.push(drawn.top)
   }
 
   io.write_stdout(report.tables(setup, path, stretches, planes))
-  print_warnings(setup, path, options.folder.path())
+  print_warnings(setup, path, tops, options.folder.path())
 }
 
 fn report_error(exit_code: u8, message: Str) -> u8 {

@@ -475,7 +475,7 @@ test "on any bench, the warning names the first line where the beam is too steep
 
 test "a run that's refused or fails prints its error alone" with scenarios {
   (last_line, exit_code) = each(("plane 11 mm", 1), ("gap 1e6 m", 1), ("plane 0 mm", 2))
-  with_bench("{tight_focus}\n{last_line}", () => {
+  with_bench("{tight_focus}\n{last_line}\nscale 1 W/mm2", () => {
     write_file("out/plane-2.ppm/in-the-way", "")
     write_file("out/plane-3.ppm", "old")
     outcome = run_command("bench out")
@@ -632,13 +632,16 @@ test "whatever is in the folder, just the planes that this bench lacks are named
   })
 }
 
+fn forbid_listing(folder: Path) {
+  scenarios.main_host().edit_disk(disk => {
+    with Fs, Disk, FileInfo, FileControl = edit disk { file_details.chmod(folder, 0xc0) }
+  })
+}
+
 test "a folder that can't be listed leaves out only the warning of old pictures" with scenarios {
   with_bench(tight_focus, () => {
     write_file("out/plane-2.ppm", "old")
-    scenarios.main_host().edit_disk(disk => {
-      with Fs, Disk, FileInfo, FileControl = edit disk { file_details.chmod("out", 0xc0) }
-    })
-
+    forbid_listing("out")
     expect run_command("bench out") == CommandResult {
       stdout: "{tight_focus_table}\n",
       stderr: "beam-modes: line 3: {too_steep}\n",
@@ -1120,11 +1123,15 @@ const telephoto = """
   plane gouy 180 deg
   """
 
+// The top label of a cross-section's intensity bar, as it's written there.
+fn top_label(folder: Str, number: Int) -> Text {
+  image = saved_image("{folder}/plane-{number}.ppm")
+  [_, bar, phase_plot, _] = image.frames() else panic("there are two plots, each with a bar")
+  image.text(bar.right() + 6, phase_plot.left - 100, bar.top)
+}
+
 fn intensity_tops(folder: Str) -> List<F64> {
-  [1, 2, 3, 4].map(number => {
-    image = saved_image("{folder}/plane-{number}.ppm")
-    image.bar(image.frames()[1]).top()
-  })
+  [1, 2, 3, 4].map(number => number_in(top_label(folder, number)))
 }
 
 test "typed and found planes of a mix all end at the scale" with scenarios {
@@ -1161,11 +1168,15 @@ test "typed and found planes of a mix all end at the scale" with scenarios {
   })
 }
 
-test "only the planes that are over the scale keep their own tops, and there's no warning"
+const too_bright = "warning: brighter than the scale, up to"
+
+test "only the planes that are over the scale keep their own tops, and they're named"
     with scenarios {
   with_bench("{telephoto}\nscale 50 W/mm2", () => {
     outcome = run_command("bench out")
-    expect outcome.exit_code == 0 and outcome.stderr == ""
+    expect outcome.exit_code == 0
+    expect outcome.stderr
+      == "beam-modes: line 16: {too_bright} 77.73 W/mm2: plane-2.ppm, plane-3.ppm\n"
     expect intensity_tops("out") == [50, 77.73, 75.47, 50]
   })
 }
@@ -1185,15 +1196,30 @@ fn is_inside(area: Area, x: Int, y: Int) -> Bool {
   area.left <= x < area.right() and area.top <= y < area.bottom()
 }
 
+// The warning that's due for these top labels, which is empty if none is over the scale.
+fn brightness_warning(line: Int, scale: Str, labels: [Text]) -> Text {
+  var names = List<Text>()
+  for index, label in labels {
+    if number_in(label) > number_in(scale) { names.push("plane-{index + 1}.ppm") }
+  }
+
+  if names.is_empty() { return "" }
+  highest = labels.max_by(label => number_in(label)) else panic("one is over the scale")
+  "beam-modes: line {line}: {too_bright} {highest} W/mm2: {names.join(", ")}\n"
+}
+
 // The scales have a bar's longest labels, and are at the ends of the range or between the peaks.
-test "a scale changes nothing but the intensity plots' colors and their bars' labels"
+test "a scale changes nothing but the intensity plots' colors, their bars' labels and its warning"
     with scenarios {
-  text = each(Text(telephoto), Text("{tight_focus}\nplane 0 mm"))
+  (text, planes) = each((Text(telephoto), 4), (Text("{tight_focus}\nplane 0 mm"), 2))
   scale = each("1e-30", "0.031234", "30", "1.2345e8", "9.8765e29", "1e30")
   with_bench(text, () => {
     write_file("other", "{text}\nscale {scale} W/mm2")
     outcome = run_command("bench plain")
-    expect outcome.exit_code == 0 and run_command("other scaled") == outcome
+    peaks = List.filled_by(planes, index => top_label("plain", index + 1))
+    stderr = outcome.stderr + brightness_warning(text.lines().size + 1, scale, peaks)
+    expect outcome.exit_code == 0
+      and run_command("other scaled") == CommandResult { ..outcome, stderr }
     expect read_file_bytes("scaled/side.ppm") == read_file_bytes("plain/side.ppm")
 
     for name in ["plane-1.ppm", "plane-2.ppm"] {
@@ -1224,5 +1250,135 @@ test "the top label of the brightest plane is a scale that every plane fits" wit
     write_file("other", "{telephoto}\nscale {top} W/mm2")
     expect run_command("other scaled").exit_code == 0
     expect intensity_tops("scaled") == [top, top, top, top]
+  })
+}
+
+test "a scale that's too low comes with a warning, whose value can be typed in" with scenarios {
+  text = """
+    waist 0.5 mm
+    mode 0 0 weight 1 phase 0 deg
+    scale 2 W/mm2
+    gap 100 mm
+    lens 100 mm
+    gap 200 mm
+    plane 0 mm
+    plane waist 1
+    """
+  tables = """
+            power  phase
+                %    deg
+    HG0,0  100.00   0.00
+
+                   z         w        Wx        Wy        R    Gouy   HG0,0
+                  mm        mm        mm        mm       mm     deg     deg
+    input          0       0.5       0.5       0.5     flat    0.00    0.00
+    plane 1        0       0.5       0.5       0.5     flat    0.00    0.00
+    gap 100 mm   100   0.50162   0.50162   0.50162    15504    4.61    4.61
+    lens 100 mm  100   0.50162   0.50162   0.50162  -100.65    4.61    4.61
+    plane 2      200  0.040285  0.040285  0.040285     flat   90.00   90.00
+    gap 200 mm   300   0.50162   0.50162   0.50162   100.65  175.39  175.39
+
+             reached    z        w0      zR   zx        Wx   zy        Wy
+                       mm        mm      mm   mm        mm   mm        mm
+    waist 0      yes    0       0.5  1241.1    0       0.5    0       0.5
+    waist 1      yes  200  0.040285  8.0571  200  0.040285  200  0.040285
+    """
+  with_bench(text, () => {
+    expect run_command("bench out") == CommandResult {
+      stdout: "{tables}\n",
+      stderr: "beam-modes: line 3: {too_bright} 392.3 W/mm2: plane-1.ppm, plane-2.ppm\n",
+    }
+  })
+
+  expect_tables(text.replace("scale 2", "scale 392.3"), tables)
+}
+
+test "the brighter planes are named in order of number, and not of place" with scenarios {
+  text = """
+    waist 0.5 mm
+    mode 0 0 weight 1 phase 0 deg
+    gap 2 m
+    plane 2 m
+    plane 100 mm
+    plane 1 m
+    plane 0 mm
+    scale 2 W/mm²
+    """
+  tables = """
+            power  phase
+                %    deg
+    HG0,0  100.00   0.00
+
+                    z        w       Wx       Wy       R   Gouy  HG0,0
+                   mm       mm       mm       mm      mm    deg    deg
+    input           0      0.5      0.5      0.5    flat   0.00   0.00
+    plane 4         0      0.5      0.5      0.5    flat   0.00   0.00
+    plane 2       100  0.50162  0.50162  0.50162   15504   4.61   4.61
+    plane 3      1000   0.6421   0.6421   0.6421  2540.4  38.86  38.86
+    gap 2000 mm  2000  0.94824  0.94824  0.94824  2770.2  58.18  58.18
+    plane 1      2000  0.94824  0.94824  0.94824  2770.2  58.18  58.18
+
+             reached   z   w0      zR  zx   Wx  zy   Wy
+                      mm   mm      mm  mm   mm  mm   mm
+    waist 0      yes   0  0.5  1241.1   0  0.5   0  0.5
+    """
+  with_bench(text, () => {
+    expect run_command("bench out") == CommandResult {
+      stdout: "{tables}\n",
+      stderr: "beam-modes: line 8: {too_bright} 2.547 W/mm2: plane-2.ppm, plane-4.ppm\n",
+    }
+  })
+}
+
+test "a plane is judged by its peak, and not by its label" with scenarios {
+  // The peak is 2.54648, and a bar that ends at either scale has the label 2.547.
+  (scale, stderr) = each(
+    ("2.5464", Text("beam-modes: line 1: {too_bright} 2.547 W/mm2: plane-1.ppm\n")),
+    ("2.5465", Text("")),
+  )
+  with_bench("scale {scale} W/mm2\nwaist 0.5 mm\nmode 0 0 weight 1 phase 0 deg\nplane 0 m", () => {
+    outcome = run_command("bench out")
+    expect outcome.exit_code == 0 and outcome.stderr == stderr
+  })
+}
+
+test "the warning of brightness comes last, even if the folder can't be listed" with scenarios {
+  is_listed = each(true, false)
+  with_bench("{tight_focus}\nscale 1 W/mm2", () => {
+    write_file("out/plane-2.ppm", "old")
+    if not is_listed { forbid_listing("out") }
+    old_pictures: Text = if is_listed { "{not_from_this_bench} plane-2.ppm\n" } else { "" }
+    expect run_command("bench out") == CommandResult {
+      stdout: "{tight_focus_table}\n",
+      stderr: "beam-modes: line 3: {too_steep}\n{old_pictures}"
+        + "beam-modes: line 6: {too_bright} 1.57e+07 W/mm2: plane-1.ppm\n",
+    }
+  })
+}
+
+type Decade = Int where -3 <= it <= 1
+type Rayleighs = Int where 0 <= it <= 9
+type Places = List<Rayleighs> where it.size <= 3
+type Percent = Int where 1 <= it <= 120
+
+// The waist is from a micrometer to a centimeter, so that some of the labels have exponents. The
+// planes are about that many Rayleigh ranges from it, and the scale is a share of the peak there.
+test "on any bench, a plot is named as brighter or ends at the scale, and the value fits them all" (
+  decade: Decade,
+  places: Places,
+  percent: Percent,
+) with scenarios {
+  planes = places.map(place => "plane {30 * place}e{2 * decade} m\n").join("")
+  text = "waist 1e{decade} mm\nwavelength 100 nm\nmode 0 0 weight 1 phase 0 deg\ngap 300e{2 * decade} m\n{planes}"
+  scale = "{64 * percent}e{-4 - 2 * decade}"
+  with_bench("scale {scale} W/mm2\n{text}", () => {
+    outcome = run_command("bench out")
+    labels = List.filled_by(places.size, index => top_label("out", index + 1))
+    expect outcome.exit_code == 0 and outcome.stderr == brightness_warning(1, scale, labels)
+    expect labels.all(label => number_in(label) >= number_in(scale))
+
+    (_, some(advice)) = outcome.stderr.cut_text("up to ") else return
+    write_file("other", "scale {advice.cut(':').0}\n{text}")
+    expect run_command("other again") == CommandResult { stdout: outcome.stdout }
   })
 }
