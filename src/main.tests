@@ -1382,3 +1382,39 @@ test "on any bench, a plot is named as brighter or ends at the scale, and the va
     expect run_command("other again") == CommandResult { stdout: outcome.stdout }
   })
 }
+
+test "lenses in contact are labeled with their number, and not with the first's focal length"
+    with scenarios {
+  text = """
+    waist 0.5 mm
+    mode 0 0 weight 1 phase 0 deg
+    gap 100 mm
+    lens 100 mm
+    lens -50 mm
+    gap 200 mm
+    """
+  tables = """
+            power  phase
+                %    deg
+    HG0,0  100.00   0.00
+
+                   z        w       Wx       Wy        R  Gouy  HG0,0
+                  mm       mm       mm       mm       mm   deg    deg
+    input          0      0.5      0.5      0.5     flat  0.00   0.00
+    gap 100 mm   100  0.50162  0.50162  0.50162    15504  4.61   4.61
+    lens 100 mm  100  0.50162  0.50162  0.50162  -100.65  4.61   4.61
+    lens -50 mm  100  0.50162  0.50162  0.50162   99.359  4.61   4.61
+    gap 200 mm   300   1.5135   1.5135   1.5135   298.94  7.65   7.65
+
+             reached         z        w0      zR        zx        Wx        zy        Wy
+                            mm        mm      mm        mm        mm        mm        mm
+    waist 0      yes         0       0.5  1241.1         0       0.5         0       0.5
+    waist 1       no       200  0.040285  8.0571       200  0.040285       200  0.040285
+    waist 2       no  1.265465  0.039772  7.8531  1.265465  0.039772  1.265465  0.039772
+    """
+  with_bench(text, () => {
+    expect run_command("bench out") == CommandResult { stdout: "{tables}\n" }
+    image = saved_image("out/side.ppm")
+    expect image.text(0, image.width, image.frames()[0].top - 45) == "2 lenses"
+  })
+}
