@@ -1,5 +1,6 @@
 import math { pi }
 import ./bench as bench_file
+import ./font
 import ./reading { Image }
 import ./stretch
 
@@ -162,4 +163,60 @@ test "a long row of lenses doesn't paint over the beam" {
       brightness(picture, plot, column, 0) < 15 and brightness(picture, plot, column, 90) > 60
     })
   }
+}
+
+// The columns from the last lens. They're on both sides of where a line becomes a tick, and of
+// where two labels touch.
+table Spacing | columns: Int {
+  in_contact  | 0
+  next_column | 1
+  half_a_line | 4
+  last_tick   | 7
+  first_line  | 8
+  near        | 30
+  apart       | 72
+  clear       | 90
+  far         | 108
+}
+
+type Lenses = List<Spacing> where it.size <= 10
+
+test "whatever the lenses' spacing, a label tells of every lens that its line stands for" (
+  lenses: Lenses,
+) {
+  // A column is 1 mm. Each lens is in the middle of one, and has a focal length of its own.
+  var text = "gap 0.5 mm\n", places = List<Int>(), column = 0
+  for index, spacing in lenses {
+    text.add("gap {spacing.columns} mm\nlens {900 + index} mm\n")
+    column += spacing.columns
+    places.push(from_side.left + column)
+  }
+
+  image = Image(picture_of("{text}gap {columns - 1 - column}.5 mm"))
+
+  // This row is above the ticks, so it has only the lines.
+  lines = List
+    .filled_by(columns, index => from_side.left + index)
+    .filter(x => image.get(x, from_side.top - 31) == marks.Kind.lens.ink)
+
+  var labels = List<Text>(), taken_to = 0
+  for index, x in lines {
+    next_line = lines.get(index + 1) else image.width
+    count = places.count(place => x <= place < next_line)
+    own = places.find(x) else panic("a line has no lens")
+    label: Text = if count == 1 { "f={900 + own}" } else { "{count} lenses" }
+    (left, right) = (x - font.width(label) / 2, x + font.width(label) / 2)
+    if left < taken_to { continue }
+    expect image.text(left, right, from_side.top - 45) == label
+    labels.push(label)
+    taken_to = right + font.width(" ")
+  }
+
+  expect lines.is_empty() == lenses.is_empty()
+  expect image.text(0, image.width, from_side.top - 45) == labels.join(" ")
+}
+
+test "a plane's line keeps its own number, however many planes crowd it" {
+  image = Image(picture_of("gap 1 m\nplane 501 mm\nplane 500 mm\nplane 500 mm"))
+  expect image.text(from_side.left, from_side.right(), from_side.top - 23) == "2"
 }
