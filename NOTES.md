@@ -18,10 +18,11 @@
 12. A row of the table of waists gives the least w, Wx and Wy that its beam has anywhere.
 13. A waist or a Gouy phase that's at the bench's end on paper is on the bench, where the lengths are whole picometers.
 14. A plane at a waist that doesn't exist or isn't reached, or at a Gouy phase that's negative or isn't reached, is refused by its line number before anything is drawn.
-15. A bench that ran before there was a table of waists gives the same first two tables, pictures and warnings.
+15. A bench that ran before there was a table of waists gives the same first two tables, pictures and warnings, except that a line for several lenses is labeled with their number.
 16. The `scale` line changes no table, side view or phase plot.
-17. A bench without a `scale` line gives the same tables, pictures and warnings as before there was one.
+17. A bench without a `scale` line gives the same tables, pictures and warnings as before there was one, with the same exceptions as in rule 15.
 18. If I set a scale and no picture is named as brighter, every cross-section's intensity plot ends at my scale.
+19. A focal length in the side view labels only a line that stands for that one lens.
 
 ## Other rules
 - A weight is an amplitude, so weights of 2 and 1 share the power 4 to 1.

@@ -6,7 +6,7 @@ Shows what a mix of Hermite–Gaussian laser modes looks like after a row of gap
     tmp/main examples/relay.bench tmp/pictures
 
 That saves these in the folder, and prints tables of widths, phases and waists.
-- `side.ppm` is the intensity along the bench, seen from the side (y) and from above (x), on one logarithmic scale. Lenses are blue lines, and marked planes are green dashes. A pixel is the mean over its height, at the middle of its column, so a focus that's smaller than a pixel looks dimmer than it is, or is missed. Mark a plane there to see it.
+- `side.ppm` is the intensity along the bench, seen from the side (y) and from above (x), on one logarithmic scale. Lenses are blue lines, and marked planes are green dashes. A line is labeled with its lens's focal length, or as `2 lenses` and so on if it also stands for lenses that are too close after it to have lines of their own. A pixel is the mean over its height, at the middle of its column, so a focus that's smaller than a pixel looks dimmer than it is, or is missed. The table of waists lists every focus, and you can mark a plane there to see it.
 - `plane-1.ppm`, `plane-2.ppm` and so on are the cross-sections, in the file's order. Each has the intensity on a linear scale, and the phase beside it. Each is zoomed to fit its own beam, so compare sizes by the axes. The intensity runs up to that plane's own peak, unless the bench sets a `scale`.
 
 It exits with 1 if the bench is refused, and with 2 for a wrong command line or a file that can't be read or written.

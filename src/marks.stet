@@ -16,12 +16,18 @@ const line_spacing = 8
 
 const tick_length = 8
 
+// The label of a line that stands for this many marks, of which the first is its own.
+fn Kind.label(self, own: Mark, count: Int) -> Text {
+  if self is :lens and count > 1 { "{count} lenses" } else { own.label }
+}
+
 // Draws a line down the plot for each mark. A label that would run into the last one is left out.
 // A mark that crowds the last line is only a tick above the plot, so that the beam still shows.
 pub fn draw(edit picture: Picture, plot: Area, along: Span, kind: Kind, marks: [Mark]) {
+  in_order = marks.sorted_by(mark => mark.at)
+  columns = in_order.map(mark => plot.left + along.pixel(mark.at, plot.width))
   var lines_from = 0, labels_from = 0
-  for mark in marks.sorted_by(mark => mark.at) {
-    x = plot.left + along.pixel(mark.at, plot.width)
+  for index, x in columns {
     if x < lines_from {
       draw_line(edit picture, kind, x, plot.top - tick_length, plot.top)
       continue
@@ -30,10 +36,12 @@ pub fn draw(edit picture: Picture, plot: Area, along: Span, kind: Kind, marks: [
     draw_line(edit picture, kind, x, plot.top - kind.label_rise + 20, plot.bottom())
     lines_from = x + line_spacing
 
-    left = x - font.width(mark.label) / 2
+    count = columns[index..].partition_point(column => column < lines_from)
+    label = kind.label(in_order[index], count)
+    left = x - font.width(label) / 2
     if left >= labels_from {
-      font.write(edit picture, mark.label, left, plot.top - kind.label_rise, kind.ink)
-      labels_from = left + font.width("{mark.label} ")
+      font.write(edit picture, label, left, plot.top - kind.label_rise, kind.ink)
+      labels_from = left + font.width("{label} ")
     }
   }
 }
