@@ -1418,3 +1418,15 @@ test "lenses in contact are labeled with their number, and not with the first's 
     expect image.text(0, image.width, image.frames()[0].top - 45) == "2 lenses"
   })
 }
+
+test "the advice for a mistyped waist has a place just if the line does" with scenarios {
+  mode = "mode 0 0 weight 1 phase 0 deg"
+  expect_refusal(
+    "waist 1 mm at 50mm\n{mode}\ngap 100 mm\n",
+    "line 1: expected a line such as `waist 0.5 mm at 250 mm`",
+  )
+  expect_refusal(
+    "{mode}\nwaist 1mm\ngap 100 mm\n",
+    "line 2: expected a line such as `waist 0.5 mm`",
+  )
+}
