@@ -336,3 +336,23 @@ test "any other scale is an unreadable line, so it's named before a negative gap
   )
   expect parse("gap -1 mm\nscale {arguments}") fails Refusal { line: 2, problem: :bad_scale }
 }
+
+// Every way to write this many of these words.
+fn phrases(words: [Str], length: Int) -> List<Text> {
+  if length == 0 { return [""] }
+  phrases(words, length - 1).flat_map(start => words.map(word => "{start} {word}"))
+}
+
+test "an example is a sound line of the same kind, and places a waist just if the line tried to" {
+  keyword = each(Keyword.all)
+  for arguments in phrases(["1", "mm", "1mm", "at", "at1", "#"], each(0..=6)) {
+    (_, some(refused)) = outcome("{keyword.name}{arguments}\nunreadable") else panic("one is bad")
+    (_, some(advice)) = refused.message().cut_text("expected a line such as ") else continue
+    example = advice.trim_chars("`")
+    expect example.starts_with("{keyword.name} ")
+    expect parse("{example}\nunreadable") fails Refusal { line: 2, .. }
+
+    has_place = keyword is :waist and arguments.cut('#').0.words().has("at")
+    expect example.words().has("at") == has_place
+  }
+}
