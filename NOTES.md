@@ -35,6 +35,7 @@
 - A cross-section's intensity plot runs from 0 to the `scale`, or to its own peak if that's higher or there's no such line.
 - A plane is brighter than the `scale` if its brightest pixel is, so a peak that equals the scale isn't over it. That's judged by the values themselves, and not by the bars' four-digit labels.
 - A scale is from 1e-30 to 1e30 as written, with all of its digits, and in `W/mm2` or `W/mm²`. Any other `scale` line, or a second one, is an unreadable line.
+- A `waist` line that's refused with an example gets one with a place if it has the word `at` anywhere before its comment.
 - Only one problem is reported: the first unreadable line, or else the first negative gap, or else the gap that makes the bench too long, or else the first plane that's outside, or else a missing waist or mode, or else the first line where the beam is too wide, or else the first plane that can't be found.
 - A typed plane's place, the input waist's place, and the place where each gap ends, are rounded to the nearest picometer, with a half going up. Gaps are added up first, with all of their digits. Other lengths, and a waist's place that's negative, are rounded away from zero, to a picometer.
 - A place that the program works out is put at the nearer end of its stretch if it's within a nanometer of one, on either side, and is otherwise rounded to the nearest nanometer. That goes for `waist 0` too, and it comes before judging what's reached or `far`.

@@ -64,11 +64,8 @@ fn Draft.add(edit self, line: Int, first_word: Str, arguments: [Str]) {
   match keyword {
     :wavelength => set_once(edit @wavelength, keyword, arguments)
     :waist => {
-      if arguments is [_, _, "at", ..] {
-        set_once(edit @waist, keyword, arguments[..2])
-        @waist_at = read_place(keyword, arguments[3..])
-      } else {
-        set_once(edit @waist, keyword, arguments)
+      @set_waist(arguments) catch :malformed(_) {
+        fail if arguments.has("at") { Problem.malformed_waist_at } else { :malformed(keyword) }
       }
 
       @waist_line = line
@@ -89,6 +86,15 @@ fn Draft.add(edit self, line: Int, first_word: Str, arguments: [Str]) {
       if @scale is not none { fail Problem.repeated(keyword) }
       @scale = ScaleLine { line, top: read_scale(arguments) else fail Problem.bad_scale }
     }
+  }
+}
+
+fn Draft.set_waist(edit self, arguments: [Str]) {
+  if arguments is [_, _, "at", ..] {
+    set_once(edit @waist, :waist, arguments[..2])
+    @waist_at = read_place(:waist, arguments[3..])
+  } else {
+    set_once(edit @waist, :waist, arguments)
   }
 }
 

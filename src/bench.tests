@@ -278,10 +278,13 @@ test "the waist's place may be anywhere, and is 0 if it's left out" {
 
 test "a waist with a bad place is refused by its line" {
   cases: List<(Str, Problem)> = [
-    ("1 mm at", :malformed(:waist)),
-    ("1 mm at 5", :malformed(:waist)),
+    ("1 mm at", :malformed_waist_at),
+    ("1 mm at 5", :malformed_waist_at),
+    ("1mm at 5 mm", :malformed_waist_at),
+    ("1 at", :bad_length(:unknown_unit)),
+    ("0 mm at 5mm", :not_positive(:waist)),
     ("1 mm on 5 mm", :malformed(:waist)),
-    ("1 mm at 5 mm at 6 mm", :malformed(:waist)),
+    ("1 mm at 5 mm at 6 mm", :malformed_waist_at),
     ("1 mm at five mm", :bad_length(:not_a_number)),
     ("1 mm at -2e6 m", :bad_length(:too_long)),
     ("0 mm at 5 mm", :not_positive(:waist)),

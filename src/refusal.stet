@@ -8,6 +8,7 @@ pub data Refusal { line: Int, problem: Problem }
 pub type Problem =
   | unknown_keyword
   | malformed(Keyword)
+  | malformed_waist_at
   | bad_length(LengthError)
   | not_positive(Keyword)
   | repeated(Keyword)
@@ -49,6 +50,7 @@ fn Problem.message(self) -> Text {
   match self {
     :unknown_keyword => "a line begins with one of: {Keyword.all.map(word => word.name).join(", ")}"
     :malformed(keyword) => "expected a line such as `{keyword.example}`"
+    :malformed_waist_at => "expected a line such as `waist 0.5 mm at 250 mm`"
     :bad_length(:not_a_number) => "the length isn't a number"
     :bad_length(:unknown_unit) => "a length's unit is nm, um, mm, cm or m"
     :bad_length(:too_long) => "a length can't be more than 1,000 km"
