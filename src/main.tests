@@ -1430,3 +1430,42 @@ test "the advice for a mistyped waist has a place just if the line does" with sc
     "line 2: expected a line such as `waist 0.5 mm`",
   )
 }
+
+test "an input phase that rounds to a whole turn shows as 0.00, and a Gouy phase doesn't"
+    with scenarios {
+  text = """
+    waist 0.5 mm
+    mode 0 0 weight 2 phase 6.28318 rad
+    mode 1 0 weight 1 phase -0.001 deg
+    mode 0 1 weight 1 phase 359.994 deg
+    mode 1 1 weight -0 phase 360 deg
+    gap 100 mm
+    lens 100 mm
+    gap 200 mm
+    lens 100 mm
+    gap 100 mm
+    """
+  expect_tables(text, """
+           power   phase
+               %     deg
+    HG0,0  66.67    0.00
+    HG1,0  16.67    0.00
+    HG0,1  16.67  359.99
+    HG1,1   0.00    0.00
+
+                   z        w       Wx       Wy        R    Gouy   HG0,0   HG1,0   HG0,1   HG1,1
+                  mm       mm       mm       mm       mm     deg     deg     deg     deg     deg
+    input          0      0.5   0.4714   0.4714     flat    0.00    0.00    0.00    0.00    0.00
+    gap 100 mm   100  0.50162  0.47369  0.47369    15504    4.61    4.61    9.21    9.21   13.82
+    lens 100 mm  100  0.50162  0.47369  0.47369  -100.65    4.61    4.61    9.21    9.21   13.82
+    gap 200 mm   300  0.50162  0.47369   0.4737   100.65  175.39  175.39  350.79  350.79  526.18
+    lens 100 mm  300  0.50162  0.47369   0.4737   -15504  175.39  175.39  350.79  350.79  526.18
+    gap 100 mm   400      0.5   0.4714   0.4714     flat  180.00  180.00  360.00  360.00  540.00
+
+             reached    z        w0      zR          zx        Wx          zy        Wy
+                       mm        mm      mm          mm        mm          mm        mm
+    waist 0      yes    0       0.5  1241.1    0.005025    0.4714    0.041129    0.4714
+    waist 1      yes  200  0.040285  8.0571  199.999951  0.046517    199.9996  0.046517
+    waist 2      yes  400       0.5  1241.1  400.005025    0.4714  400.041129    0.4714
+    """)
+}
