@@ -18,7 +18,7 @@
 12. A row of the table of waists gives the least w, Wx and Wy that its beam has anywhere.
 13. A waist or a Gouy phase that's at the bench's end on paper is on the bench, where the lengths are whole picometers.
 14. A plane at a waist that doesn't exist or isn't reached, or at a Gouy phase that's negative or isn't reached, is refused by its line number before anything is drawn.
-15. A bench that ran before there was a table of waists gives the same first two tables, pictures and warnings, except that a line for several lenses is labeled with their number.
+15. A bench that ran before there was a table of waists gives the same first two tables, pictures and warnings, except that a line for several lenses is labeled with their number, and an input phase of 360.00 shows as 0.00.
 16. The `scale` line changes no table, side view or phase plot.
 17. A bench without a `scale` line gives the same tables, pictures and warnings as before there was one, with the same exceptions as in rule 15.
 18. If I set a scale and no picture is named as brighter, every cross-section's intensity plot ends at my scale.
@@ -47,7 +47,7 @@
 - Only `plane waist N` is given an R of `flat` for being at a waist. Any other plane shows the R that's at its z, which is huge if that's a fraction of a nanometer from a waist.
 - Steepness is judged after each lens, even one that's last on the bench, or that the next lens undoes at the same place.
 - The field varies as exp(i(ωt − kz)), so a Gouy phase adds to a mode's input phase. The phase plot leaves out kz and the wavefront's curvature.
-- Gouy phases in the table aren't wrapped at 360°. Input phases are.
+- Gouy phases in the table aren't wrapped at 360°. Input phases are, after rounding, so they show from 0.00 to 359.99.
 - In a cross-section, x runs to the right and y runs up. The phase plot is dimmed by the intensity, as a share of that plane's own peak, whatever the `scale`.
 - In the side view, a lens's or a plane's label is left out if it would overlap the one before. One that's less than 8 pixels past the last line of its kind is only a tick above the plot, with no label.
 - The folder is made if it's missing. Pictures of the same names are replaced, unless one is the bench file. Other files are left alone, including the pictures of planes that an earlier run had.

@@ -26,7 +26,7 @@ pub fn plane_title(number: Int, at: Meters, beam: Beam) -> Text {
 fn mode_table(mix: Mix) -> Text {
   var lines: List<List<Text>> = [["", "power", "phase"], ["", "%", "deg"]]
   for mode in mix.modes {
-    lines.push([mode.name(), (100 * mode.weight.powi(2)).to_fixed(2), degrees(mode.phase)])
+    lines.push([mode.name(), (100 * mode.weight.powi(2)).to_fixed(2), input_phase(mode.phase)])
   }
 
   format_columns(lines)
@@ -125,3 +125,9 @@ fn place(at: Length?) -> Text { at.map(meters => in_millimeters(meters)) else "f
 fn millimeters(meters: F64) -> Text { printf.format_double(meters * 1000, 'g', 5) }
 
 fn degrees(radians: F64) -> Text { radians.to_degrees().to_fixed(2) }
+
+// It's under a whole turn, but may round up to one.
+fn input_phase(radians: F64) -> Text {
+  rounded = degrees(radians)
+  if rounded == "360.00" { "0.00" } else { rounded }
+}
