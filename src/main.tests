@@ -1469,3 +1469,10 @@ test "an input phase that rounds to a whole turn shows as 0.00, and a Gouy phase
     waist 2      yes  400       0.5  1241.1  400.005025    0.4714  400.041129    0.4714
     """)
 }
+
+test "a negative weight that's too small for a float is refused" with scenarios {
+  expect_refusal(
+    "waist 0.5 mm\nmode 0 0 weight 1 phase 0 deg\nmode 1 0 weight -1e-999 phase 0 deg\ngap 100 mm\n",
+    "line 3: a weight is a number that's 0 or more",
+  )
+}
