@@ -18,7 +18,7 @@
 12. A row of the table of waists gives the least w, Wx and Wy that its beam has anywhere.
 13. A waist or a Gouy phase that's at the bench's end on paper is on the bench, where the lengths are whole picometers.
 14. A plane at a waist that doesn't exist or isn't reached, or at a Gouy phase that's negative or isn't reached, is refused by its line number before anything is drawn.
-15. A bench that ran before there was a table of waists gives the same first two tables, pictures and warnings, except that a line for several lenses is labeled with their number, and an input phase of 360.00 shows as 0.00.
+15. A bench that ran before there was a table of waists gives the same first two tables, pictures and warnings, except that a line for several lenses is labeled with their number, an input phase of 360.00 shows as 0.00, and a tiny negative weight is refused.
 16. The `scale` line changes no table, side view or phase plot.
 17. A bench without a `scale` line gives the same tables, pictures and warnings as before there was one, with the same exceptions as in rule 15.
 18. If I set a scale and no picture is named as brighter, every cross-section's intensity plot ends at my scale.
@@ -29,7 +29,7 @@
 - The wavelength is 632.8 nm if it's left out.
 - The side view is a projection, as a beam looks in smoke, and not a slice through the axis.
 - A bench file is UTF-8, with plain spaces and hyphens. UTF-16, a Latin-1 µ, a no-break space and a typeset minus are refused by line number.
-- Weights are relative: the mix is scaled to one watt. A weight can't be negative, and at least one has to be more than 0.
+- Weights are relative: the mix is scaled to one watt. A weight can't be negative, and at least one has to be more than 0. A positive one that's under about 2.5e-324 counts as 0.
 - A line ends with LF, CR LF or a bare CR, and one file may mix them.
 - A mode, the waist, the wavelength or the scale that's given twice is refused.
 - A cross-section's intensity plot runs from 0 to the `scale`, or to its own peak if that's higher or there's no such line.
@@ -39,7 +39,7 @@
 - Only one problem is reported: the first unreadable line, or else the first negative gap, or else the gap that makes the bench too long, or else the first plane that's outside, or else a missing waist or mode, or else the first line where the beam is too wide, or else the first plane that can't be found.
 - A typed plane's place, the input waist's place, and the place where each gap ends, are rounded to the nearest picometer, with a half going up. Gaps are added up first, with all of their digits. Other lengths, and a waist's place that's negative, are rounded away from zero, to a picometer.
 - A place that the program works out is put at the nearer end of its stretch if it's within a nanometer of one, on either side, and is otherwise rounded to the nearest nanometer. That goes for `waist 0` too, and it comes before judging what's reached or `far`.
-- A gap, a plane or a plane's Gouy phase that's negative as written is refused, however small. `-0` is 0.
+- A weight, a gap, a plane or a plane's Gouy phase that's negative as written is refused, however small. `-0` is 0.
 - `plane waist -1` and `plane waist 1.5` are unreadable lines, and not planes that can't be found.
 - To keep the numbers in range, a length as written, a whole bench or a beam radius of more than 1,000 km is refused by line number. A beam that's already that wide at the input is refused by the `waist` line.
 - A gap may be 0, and a bench may have no elements or no planes.

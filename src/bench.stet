@@ -1,5 +1,5 @@
 // Reads a bench file.
-import decimal { Unbounded }
+import decimal { Unbounded, Written }
 import math { tau }
 import ./exposure { Scale }
 import ./layout { Element, FocalLength, Layout, Plane, Target }
@@ -137,6 +137,12 @@ fn read_waist_number(arguments: [Str]) -> Int? {
   }
 }
 
+// This goes by the digits, since the nearest float to a tiny number is 0. `-0` isn't negative.
+fn is_negative(written: Written) -> Bool {
+  (digits, _) = written.significant()
+  written.is_negative and not digits.is_empty()
+}
+
 // It isn't wrapped. One that's too large or too small for a float still keeps its sign.
 fn read_gouy(arguments: [Str]) -> F64? {
   [number, unit] = arguments else return none
@@ -148,12 +154,7 @@ fn read_gouy(arguments: [Str]) -> F64? {
     else => return none
   }
 
-  (digits, _) = written.significant()
-  if written.is_negative and not digits.is_empty() {
-    -max(radians, F64.smallest_normal())
-  } else {
-    radians
-  }
+  if is_negative(written) { -max(radians, F64.smallest_normal()) } else { radians }
 }
 
 fn read_scale(arguments: [Str]) -> Scale? {
@@ -183,7 +184,10 @@ fn read_mode(arguments: [Str]) -> Mode {
 
 fn read_order(word: Str) -> Order? { Order.of(try word.to_int()) }
 
-fn read_weight(word: Str) -> Weight? { Weight.of(try word.to_float()) }
+fn read_weight(word: Str) -> Weight? {
+  if is_negative(try decimal.split(word)) { return none }
+  Weight.of(try word.to_float())
+}
 
 // Drops whole turns, since a huge phase would swamp the Gouy phase that's added to it.
 fn read_phase(number: Str, unit: Str) -> F64? {
