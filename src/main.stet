@@ -7,13 +7,13 @@ import ./chart
 import ./exposure { Intensity }
 import ./finding { Site }
 import ./leftovers
-import ./overexposure
+import ./overexposure { Overexposure }
 import ./paraxial
 import ./pattern { Pattern }
 import ./picture { Picture }
 import ./refusal
 import ./report
-import ./section
+import ./section { Section }
 import ./side_view
 import ./stretch
 import ./tracing { Trace }
@@ -54,15 +54,18 @@ claim before io.save(_, contents, _) {
 claim never uses files except [io.read, io.list_names, io.is_same_file, io.make_folders, io.save]
 claim never uses io.save except [save]
 
-// The picture that belongs under a name. A plane's shows the beam that's at that plane, on the
-// bench's scale.
+// A plane's cross-section shows the beam that's at that plane, on the bench's scale.
+spec fn section_at(setup: Bench, path: Trace, index: Int, plane: Site) -> Section {
+  beam = path.beam_at(plane.at)
+  title = report.plane_title(index + 1, plane.at, beam)
+  section.draw(Pattern(setup.mix, beam), title, setup.scale?.top)
+}
+
+// The picture that belongs under a name.
 spec fn belongs(picture: Picture, name: Str, setup: Bench, path: Trace, planes: [Site]) -> Bool {
   (name == "side.ppm" and picture == side_view.draw(setup, path, planes))
     or any index, plane in planes {
-      beam = path.beam_at(plane.at)
-      title = report.plane_title(index + 1, plane.at, beam)
-      name == "plane-{index + 1}.ppm"
-        and picture == section.draw(Pattern(setup.mix, beam), title, setup.scale?.top).picture
+      name == "plane-{index + 1}.ppm" and picture == section_at(setup, path, index, plane).picture
     }
 }
 
@@ -108,6 +111,18 @@ fn save(picture: Picture, name: Str, options: Options) {
 
 // `tops` has where each cross-section's intensity plot ends.
 fn print_warnings(setup: Bench, path: Trace, tops: [Intensity], folder: Path) {
+  // A plot that goes past the scale never passes in silence, whatever the folder holds.
+  claim if setup.scale is some(scale) and overexposure.among(tops, scale.top) is some(over) {
+    last io.print_error(text) returned _ and text == brightness_warning(scale.line, over)
+  }
+
+  // Nothing is printed without one of the three causes.
+  claim before io.print_error(_) {
+    paraxial.first_steep_line(setup, path) is not none
+      or (last leftovers.among returned found and not found.is_empty())
+      or (setup.scale is some(scale) and any top in tops { top > scale.top })
+  }
+
   if paraxial.first_steep_line(setup, path) is some(line) {
     io.print_error("beam-modes: line {line}: warning: the beam is too steep for paraxial optics")
   }
@@ -120,12 +135,14 @@ fn print_warnings(setup: Bench, path: Trace, tops: [Intensity], folder: Path) {
   }
 
   if setup.scale is some(scale) and overexposure.among(tops, scale.top) is some(over) {
-    pictures = over.numbers.map(number => "plane-{number}.ppm").join(", ")
-    io.print_error(
-      "beam-modes: line {scale.line}: warning: brighter than the scale, "
-        + "up to {chart.top_label(over.highest)} W/mm2: {pictures}"
-    )
+    io.print_error(brightness_warning(scale.line, over))
   }
+}
+
+fn brightness_warning(line: Int, over: Overexposure) -> Text {
+  pictures = over.numbers.map(number => "plane-{number}.ppm").join(", ")
+  "beam-modes: line {line}: warning: brighter than the scale, "
+    + "up to {chart.top_label(over.highest)} W/mm2: {pictures}"
 }
 
 fn run(options: Options) {
@@ -134,6 +151,16 @@ fn run(options: Options) {
     save(name: "side.ppm") returned _ and any bench.parse(_) returned setup {
       every index in 0..setup.layout.planes.size { save(name: "plane-{index + 1}.ppm") returned _ }
     }
+  }
+
+  // It has then looked for warnings, with the top of each cross-section that it drew.
+  claim if succeeds { print_warnings called }
+  claim before print_warnings(setup, path, tops, _) {
+    (last bench.parse returned parsed and identical(parsed, setup))
+      and (last Trace.new returned traced and identical(traced, path))
+      and last finding.sites returned planes
+      and tops.size == planes.size
+      and every index, plane in planes { tops[index] == section_at(setup, path, index, plane).top }
   }
 
   // A run that fails has printed no warning.

@@ -1197,7 +1197,7 @@ fn is_inside(area: Area, x: Int, y: Int) -> Bool {
 }
 
 // The warning that's due for these top labels, which is empty if none is over the scale.
-fn brightness_warning(line: Int, scale: Str, labels: [Text]) -> Text {
+fn warning_due(line: Int, scale: Str, labels: [Text]) -> Text {
   var names = List<Text>()
   for index, label in labels {
     if number_in(label) > number_in(scale) { names.push("plane-{index + 1}.ppm") }
@@ -1217,7 +1217,7 @@ test "a scale changes nothing but the intensity plots' colors, their bars' label
     write_file("other", "{text}\nscale {scale} W/mm2")
     outcome = run_command("bench plain")
     peaks = List.filled_by(planes, index => top_label("plain", index + 1))
-    stderr = outcome.stderr + brightness_warning(text.lines().size + 1, scale, peaks)
+    stderr = outcome.stderr + warning_due(text.lines().size + 1, scale, peaks)
     expect outcome.exit_code == 0
       and run_command("other scaled") == CommandResult { ..outcome, stderr }
     expect read_file_bytes("scaled/side.ppm") == read_file_bytes("plain/side.ppm")
@@ -1374,7 +1374,7 @@ test "on any bench, a plot is named as brighter or ends at the scale, and the va
   with_bench("scale {scale} W/mm2\n{text}", () => {
     outcome = run_command("bench out")
     labels = List.filled_by(places.size, index => top_label("out", index + 1))
-    expect outcome.exit_code == 0 and outcome.stderr == brightness_warning(1, scale, labels)
+    expect outcome.exit_code == 0 and outcome.stderr == warning_due(1, scale, labels)
     expect labels.all(label => number_in(label) >= number_in(scale))
 
     (_, some(advice)) = outcome.stderr.cut_text("up to ") else return

@@ -39,6 +39,11 @@ fn expose(fields: [Amplitude], pattern: Pattern) -> Exposure {
 pub data Section { picture: Picture, top: Intensity }
 
 pub fn draw(pattern: Pattern, title: Str, scale: Scale? = none) -> Section {
+  // The plot ends at the scale, or else at a pixel that's over it.
+  spec intensities = expose(sample(pattern), pattern).intensities
+  claim result.top >= (scale else 0) and every intensity in intensities { intensity <= result.top }
+  claim result.top == (scale else 0) or any intensity in intensities { intensity == result.top }
+
   fields = sample(pattern)
   to_peak = expose(fields, pattern)
   to_scale = Exposure(to_peak.intensities, scale)
