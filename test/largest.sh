@@ -22,10 +22,12 @@ grep -q '^plane 1 .* 18090\.00$' table
 # Every three of these cells image the input, and add half a turn.
 awk 'BEGIN {
   print "waist 1 mm\nmode 0 0 weight 1 phase 0 deg\nplane 9999.9 m"
-  print "plane waist 99999\nplane gouy 5999940 deg"
+  print "plane waist 99999\nplane gouy 5999940 deg\nscale 0.5 W/mm2"
   for (cell = 0; cell < 99999; cell++) print "gap 0.1 m\nlens 0.1 m"
 }' > long.bench
-"$PROGRAM" long.bench long > table
+"$PROGRAM" long.bench long > table 2> warnings
+test "$(cat warnings)" = "beam-modes: line 6: warning: brighter than the scale, \
+up to 0.6367 W/mm2: plane-1.ppm, plane-2.ppm, plane-3.ppm"
 expect_whole_ppm long/side.ppm
 expect_whole_ppm long/plane-1.ppm
 test "$(grep -B 3 '^$' table | tail -n 4 | grep -c '^plane [123]  *9999900 .* 5999940\.00$')" = 3
