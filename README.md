@@ -25,7 +25,7 @@ These are in the folder, and have the names of planes that this bench doesn't ha
 
     beam-modes: line 3: warning: brighter than the scale, up to 392.3 W/mm2: plane-1.ppm, plane-2.ppm
 
-These pictures' peaks are over the `scale` on that line, so each is drawn up to its own peak, and its colors can't be compared with the others'. They're in order of number. The value is the highest of their bars' top labels, and every plane fits if you type it in as the scale. This warning comes last.
+These pictures' peaks are over the `scale` on that line, so each is drawn up to its own peak, and its colors can't be compared with the others'. They're in order of number. The value is the highest of their bars' top labels, and every plane fits if you type it in as the scale, unless it's over 1e30. This warning comes last.
 
 ## The bench file
 
@@ -84,7 +84,7 @@ The proofs start from the lengths, modes and line numbers that were read from th
 Refusals and files
 - A bench with a negative gap is refused by the line of the first one. On any other bench of up to 1,000 km, the first typed plane that's outside is refused by its line. That check refuses nothing else. Refusing a beam that grows too wide is only tested.
 - Nothing is drawn or saved until the bench has been read and traced, and its planes found, without a refusal.
-- A run that's refused or fails prints no warning. The warnings of a run that succeeds are only tested.
+- A run that's refused or fails prints no warning. A run that succeeds warns only if it has found a steep beam, old pictures or a plane that's brighter than the scale. Finding the first two, and warning of them, are only tested.
 - A run that succeeds has saved the side view and a cross-section of every plane. Joining the folder and a picture's name into a path is only tested.
 - Every saved file is exactly its PPM header plus three bytes for each pixel of the width and height that it states. It's synced to the disk, and is only saved after a check that it isn't the bench file.
 - The only changes to the disk are making the folder and saving this bench's pictures, so nothing is deleted. A picture does replace a file of the same name.
@@ -102,11 +102,12 @@ Planes and waists
 
 Scales
 - The `scale` line's value changes no table or side view. That it leaves the phase plots alone is only tested.
-- A picture's scale runs up to its peak, or to the top that's asked for if that's higher, so no intensity goes past it. That the intensity plots ask for the bench's `scale`, and that the colors and the bars' labels match the scale, are only tested.
+- A picture's scale runs up to its peak, or to the top that's asked for if that's higher, so no intensity goes past it. That the colors and the bars' labels match that top is only tested.
+- A cross-section's top is the bench's `scale`, or else the intensity of its brightest pixel if that's over it. If any plane's top is over the scale, a run that succeeds ends with a warning that's made from just those planes' numbers, in order, and the highest of their tops. Its wording, and that its value is written as on the bar, are only tested.
 
 **Only tested**
 - The saved pictures are read back as a person would read them, by their own ticks, labels and color bars. At four planes of a mix of six modes, their intensities and phases match a direct Huygens–Fresnel integral that knows nothing of Gouy phases, to within 2.5% of the peak and 3°. On the side view's logarithmic scale, a pixel's true value has to lie between the labels around its color, give or take 5% and three rows of the bar. A plain Gaussian is read back too, at waists from far under a micrometer to many meters.
-- A Gaussian reads true by its own bar whether it's under the `scale` or over it. On two benches, scales across the whole range change only the intensity plots' colors and their bars' labels. One bench without the line has pictures with the same checksums as before there was one.
+- A Gaussian reads true by its own bar whether it's under the `scale` or over it. On two benches, scales across the whole range change only the intensity plots' colors, their bars' labels and the warning of brighter planes. One bench without the line has pictures with the same checksums as before there was one.
 - The field, the widths and the side view's intensities match that integral more closely, on four other benches. It stops at order 3, so orders up to 100 are tested by a spot that's far off the axis, which has to keep its shape and follow its ray.
 - The beam's radius, curvature and Gouy phase match ray optics on generated benches of up to eight elements. Rounding can show in the table, mostly in R, where a beam is many meters wide or too steep for paraxial optics. A 50 mm waist at 193 nm, through a 25 mm lens, has an R of 24.996 mm at the focal plane, where it should have 25.
 - A beam that arrives converging or spreading matches that integral, and ray optics too.
@@ -114,12 +115,16 @@ Scales
 - On generated benches, a plane at a Gouy phase is within a nanometer of where the beam has that phase, and is refused only if the beam never does.
 - A waist or a phase that's at the bench's end on paper is exactly there, on generated relays and beam expanders, and after 99,999 lenses. For that, the stretches are traced with about 32 digits. Phases have only about 15, so zx, zy and a plane at a Gouy phase can be off by more than a nanometer where a beam is around a meter wide or more. A focal length with digits finer than a picometer is rounded, which can also move a wide beam's waist by more than that.
 - The side view keeps all of the light, and shows the beam in every column, even at a focus that's far thinner than a pixel. However crowded the lenses and planes are, their marks cover at most two of any eight columns.
+- On generated rows of lenses, each label in the side view is read back as the focal length of its line's one lens, or the number of its several.
 - The colors get steadily brighter, up to white. A bar's top label is rounded up to four digits, so it's never under its brightest pixel.
 - The labels of a bottom axis don't run together.
 - A plane and the end of each gap are at the nearest picometer, even a hair to one side of a half. So a plane that's at the end of a gap on paper is there on the bench too.
-- A mode starts with the phase that its line gives, of either sign and in either unit, and an off-center spot swings the way that the sign says.
+- A mode starts with the phase that its line gives, of either sign and in either unit, and an off-center spot swings the way that the sign says. The table shows the nearest angle from 0.00 to 359.99.
+- Each number that can't be negative is refused if it's written so, however small, and `-0` is 0.
+- A refusal's example is a sound line of the same kind, with a place just if a `waist` line had the word `at`.
 - The steep warning names the line that ray optics does, on generated benches of up to six elements, and the limit is tried from both sides at orders up to 100.
 - The warning of old pictures names just the right files in generated folders, and every one of them is kept.
+- On generated benches, the warning of brighter planes names just the pictures whose bars end past the scale, and typing in its value leaves none.
 - The line that's refused in a generated file, the messages, the table, a power cut after a run, and the largest inputs. All 10,201 modes at once take about 16 seconds on four cores, and a usual bench about a tenth of a second.
 
 **Checked at run time**
