@@ -44,7 +44,9 @@ test "however crowded the marks are, each one shows, and the plot shows between 
   planes: List<Row>,
 ) {
   (unlit, along) = (Pixel.of(black), Span { low: 0, high: 1000 })
-  var picture = Picture(200, 80, unlit), marks = List<Mark>()
+
+  // As in the side view, the margin has room for a label of any number of lenses.
+  var picture = Picture(plot.right() + 170, 80, unlit), marks = List<Mark>()
   for (kind, rows) in [(Kind.lens, lenses), (Kind.plane, planes)] {
     var of_kind = List<Mark>()
     for row in rows {

@@ -220,3 +220,9 @@ test "a plane's line keeps its own number, however many planes crowd it" {
   image = Image(picture_of("gap 1 m\nplane 501 mm\nplane 500 mm\nplane 500 mm"))
   expect image.text(from_side.left, from_side.right(), from_side.top - 23) == "2"
 }
+
+test "the label of a great many lenses fits at either end of the bench" {
+  lenses = "lens 1000 m\nlens -1000 m\n".repeat(5000)
+  image = Image(picture_of("{lenses}gap 1 m\n{lenses}"))
+  expect image.text(0, image.width, from_side.top - 45) == "10000 lenses 10000 lenses"
+}
