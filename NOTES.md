@@ -1,7 +1,7 @@
 # Notes
 
 ## Open questions about the spec
-- Should a `scale` be allowed over 1e30? The warning of planes that are brighter than the scale gives a value to type in, but a focus that's under 1e-15 mm wide has a peak over 1e30 W/mm², and that value is then refused. It's still given as its bar has it. Such a beam is always warned of as too steep, too.
+- Should a `scale` be allowed over 1e30? The warning of planes that are brighter than the scale gives a value to type in, but a focus whose radius is under about 1e-15 mm has a peak over 1e30 W/mm², and that value is then refused. It's still given as its bar has it. Such a beam is always warned of as too steep, too.
 
 ## Rules that must always hold
 1. Each mode's accumulated Gouy phase is (m + n + 1) times the beam's, and the beam's never jumps or starts again at a lens.
