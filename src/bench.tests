@@ -1,3 +1,7 @@
+import ./finding
+import ./stretch
+import ./tracing { Trace }
+
 const relay = """
   # A comment, and then a blank line.
 
@@ -358,4 +362,55 @@ test "an example is a sound line of the same kind, and places a waist just if th
     has_place = keyword is :waist and arguments.cut('#').0.words().has("at")
     expect example.words().has("at") == has_place
   }
+}
+
+// Each number in a bench file that can't be negative is at the N of one of these.
+const never_negative: List<Text> = [
+  "wavelength N nm",
+  "waist N mm",
+  "mode N 1 weight 1 phase 0 deg",
+  "mode 1 N weight 1 phase 0 deg",
+  "mode 1 0 weight N phase 0 deg",
+  "gap N mm",
+  "plane N mm",
+  "plane waist N",
+  "plane gouy N deg",
+  "plane gouy N rad",
+  "scale N W/mm2",
+]
+
+// The message for a bench that begins with this line, or none if it's accepted.
+fn refusal_of(line: Str) -> Text? {
+  _ = {
+    bench = parse("{line}\nwaist 1 mm\nmode 0 0 weight 1 phase 0 deg\ngap 1 m")
+    finding.sites(bench.layout.planes, stretch.along(bench, Trace(bench)))
+  } catch Refusal(e) {
+    return e.message()
+  }
+
+  none
+}
+
+type Significand = Int where 1 <= it <= 999
+type Zeros = Int where 0 <= it <= 1000
+
+test "a number that can't be negative is refused by its line if it's written so, however small" (
+  digits: Significand,
+  zeros: Zeros,
+) {
+  for line in never_negative {
+    for number in [
+      "-{digits}e-{zeros}",
+      "-0.{"0".repeat(zeros)}{digits}",
+      "-{digits}e-1{"0".repeat(zeros)}",
+    ] {
+      expect refusal_of(line.replace("N", number)) is some(message)
+        and message.starts_with("line 1: ")
+    }
+  }
+}
+
+test "a zero with a minus sign is 0" {
+  (line, zero) = (each(never_negative), each("0", "00", "0.000", ".0", "0e5", "0e-999"))
+  expect refusal_of(line.replace("N", "-{zero}")) == refusal_of(line.replace("N", zero))
 }

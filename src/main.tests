@@ -44,6 +44,24 @@ fn with_bench(text: Str, scene: fn()) {
   scenarios.run(main, autostart: false, files: [("bench", text)], scene)
 }
 
+// The run succeeds, and prints just these tables and warnings.
+fn expect_tables(text: Str, tables: Str, warnings: Str = "") {
+  with_bench(text, () => {
+    expect run_command("bench out") == CommandResult { stdout: "{tables}\n", stderr: warnings }
+  })
+}
+
+// The run prints just this message, and doesn't even make the folder.
+fn expect_refusal(text: Str, message: Str) {
+  with_bench(text, () => {
+    expect run_command("bench out")
+      == CommandResult { exit_code: 1, stderr: "beam-modes: {message}\n" }
+    scenarios.main_host().edit_disk(disk => {
+      with Fs, Disk, FileInfo, FileControl = edit disk { expect not io.exists("out") }
+    })
+  })
+}
+
 // The rows of the table with this index, without its two lines of headings.
 fn table_rows(printed: Str, index: Int) -> List<Str> {
   table_text = printed.split_text("\n\n").get(index) else panic("there are three tables")
@@ -51,9 +69,7 @@ fn table_rows(printed: Str, index: Int) -> List<Str> {
 }
 
 test "the table has a row for the input, each element and each plane" with scenarios {
-  with_bench(focus, () => {
-    expect run_command("bench out") == CommandResult { stdout: "{focus_table}\n" }
-  })
+  expect_tables(focus, focus_table)
 }
 
 test "Gouy phases are shown unwrapped, and a mode's is (m + n + 1) times the beam's"
@@ -97,11 +113,7 @@ test "a bad bench is refused by line number, and nothing is drawn" with scenario
     ("plane waist 2", "there's no such waist, as this bench's last is waist 1"),
     ("scale 4", "a scale is a number from 1e-30 to 1e30, and then W/mm2 or W/mm²"),
   )
-  with_bench("{focus}\n{line}", () => {
-    expect run_command("bench out")
-      == CommandResult { exit_code: 1, stderr: "beam-modes: line 8: {message}\n" }
-    expect read_file_bytes("out/side.ppm") is none and read_file_bytes("out/plane-1.ppm") is none
-  })
+  expect_refusal("{focus}\n{line}", "line 8: {message}")
 }
 
 test "a bench that can't be traced, or lacks a line, is refused too" with scenarios {
@@ -113,11 +125,7 @@ test "a bench that can't be traced, or lacks a line, is refused too" with scenar
       "no mode has any weight; add a line such as `mode 0 0 weight 1 phase 0 deg`",
     ),
   )
-  with_bench(text, () => {
-    expect run_command("bench out")
-      == CommandResult { exit_code: 1, stderr: "beam-modes: {message}\n" }
-    expect read_file_bytes("out/side.ppm") is none
-  })
+  expect_refusal(text, message)
 }
 
 test "a wrong command line exits with 2" with scenarios {
@@ -419,10 +427,7 @@ test "a high order makes the input too steep, and the waist's line is named once
     waist 0      yes         0      0.01   0.49646         0      0.01         0  0.045387
     waist 1      yes  6.246207  0.002481  0.030558  6.246207  0.002481  6.246207   0.01126
     """
-  with_bench(text, () => {
-    expect run_command("bench out")
-      == CommandResult { stdout: "{table_text}\n", stderr: "beam-modes: line 3: {too_steep}\n" }
-  })
+  expect_tables(text, table_text, warnings: "beam-modes: line 3: {too_steep}\n")
 }
 
 // These ranges put the input and the lenses on both sides of the limit. Low orders draw quickly.
@@ -484,12 +489,8 @@ test "a run that's refused or fails prints its error alone" with scenarios {
   })
 }
 
-// Runs the command on a plain 1 mm beam, whose bench goes on from line 3 with these lines.
-fn expect_outcome(lines: Str, expected: CommandResult) {
-  with_bench("waist 1 mm\nmode 0 0 weight 1 phase 0 deg\n{lines}", () => {
-    expect run_command("bench out") == expected
-  })
-}
+// A plain 1 mm beam, whose bench goes on from line 3.
+const plain_beam = "waist 1 mm\nmode 0 0 weight 1 phase 0 deg"
 
 const plain_mode_table = """
           power  phase
@@ -510,9 +511,10 @@ test "a plane at the sum that a script printed is on the bench" with scenarios {
                       mm  mm      mm  mm  mm  mm  mm
     waist 0      yes   0   1  4964.6   0   1   0   1
     """
-  expect_outcome("gap 0.1 m\ngap 0.2 m\nplane 0.30000000000000004 m", CommandResult {
-    stdout: "{plain_mode_table}\n\n{tables}\n",
-  })
+  expect_tables(
+    "{plain_beam}\ngap 0.1 m\ngap 0.2 m\nplane 0.30000000000000004 m",
+    "{plain_mode_table}\n\n{tables}",
+  )
 }
 
 test "a plane is after a lens that a script's gaps put a hair past it" with scenarios {
@@ -532,9 +534,10 @@ test "a plane is after a lens that a script's gaps put a hair past it" with scen
     waist 0      yes    0         1  4964.6    0         1    0         1
     waist 1       no  200  0.020143  2.0143  200  0.020143  200  0.020143
     """
-  expect_outcome(
-    "{"gap 33.333333333333336 mm\n".repeat(3)}lens 100 mm\ngap 10 mm\nplane 100 mm",
-    CommandResult { stdout: "{plain_mode_table}\n\n{tables}\n" },
+  gaps = "gap 33.333333333333336 mm\n".repeat(3)
+  expect_tables(
+    "{plain_beam}\n{gaps}lens 100 mm\ngap 10 mm\nplane 100 mm",
+    "{plain_mode_table}\n\n{tables}",
   )
 }
 
@@ -546,10 +549,7 @@ test "half a picometer past the end is refused, and so is any negative gap or pl
     ("plane -0.0000000001 mm", Text("line 4: {outside}")),
     ("gap -0.0000000001 mm", Text("line 4: a gap can't be negative")),
   )
-  expect_outcome("gap 300 mm\n{lines}", CommandResult {
-    exit_code: 1,
-    stderr: "beam-modes: {message}\n",
-  })
+  expect_refusal("{plain_beam}\ngap 300 mm\n{lines}", message)
 }
 
 const not_from_this_bench = "beam-modes: warning: not from this bench:"
@@ -673,9 +673,7 @@ test "a negative phase keeps its sign in the table" with scenarios {
                       mm   mm      mm        mm       mm  mm   mm
     waist 0      yes   0  0.3  446.81  161.6903  0.32506   0  0.3
     """
-  with_bench(text, () => {
-    expect run_command("bench out") == CommandResult { stdout: "{table_text}\n" }
-  })
+  expect_tables(text, table_text)
 }
 
 // The model of diffraction takes its phases from the program's own reader, so it can't show this.
@@ -693,12 +691,6 @@ test "the sign of a phase says which way a spot swings" with scenarios {
     toward = bar.value(image.get(across.pixel(0.1 * side), up.pixel(0)))
     away = bar.value(image.get(across.pixel(-0.1 * side), up.pixel(0)))
     expect toward > 5 * away
-  })
-}
-
-fn expect_tables(text: Str, tables: Str) {
-  with_bench(text, () => {
-    expect run_command("bench out") == CommandResult { stdout: "{tables}\n" }
   })
 }
 
@@ -812,17 +804,6 @@ test "a plane at a waist where the next lens stands shows the beam after the len
     waist 2       no  125.177676  0.070962  24.999  125.177676  0.070962  125.177676  0.070962
     waist 3       no  124.218764  0.080364  32.063  124.218764  0.080364  124.218764  0.080364
     """)
-}
-
-// Nothing is printed or saved, and the folder isn't made.
-fn expect_refusal(text: Str, message: Str) {
-  with_bench(text, () => {
-    expect run_command("bench out")
-      == CommandResult { exit_code: 1, stderr: "beam-modes: {message}\n" }
-    scenarios.main_host().edit_disk(disk => {
-      with Fs, Disk, FileInfo, FileControl = edit disk { expect not io.exists("out") }
-    })
-  })
 }
 
 test "a plane at a waist that isn't reached is refused, with the waist's place" with scenarios {
@@ -1283,12 +1264,11 @@ test "a scale that's too low comes with a warning, whose value can be typed in" 
     waist 0      yes    0       0.5  1241.1    0       0.5    0       0.5
     waist 1      yes  200  0.040285  8.0571  200  0.040285  200  0.040285
     """
-  with_bench(text, () => {
-    expect run_command("bench out") == CommandResult {
-      stdout: "{tables}\n",
-      stderr: "beam-modes: line 3: {too_bright} 392.3 W/mm2: plane-1.ppm, plane-2.ppm\n",
-    }
-  })
+  expect_tables(
+    text,
+    tables,
+    warnings: "beam-modes: line 3: {too_bright} 392.3 W/mm2: plane-1.ppm, plane-2.ppm\n",
+  )
 
   expect_tables(text.replace("scale 2", "scale 392.3"), tables)
 }
@@ -1322,12 +1302,11 @@ test "the brighter planes are named in order of number, and not of place" with s
                       mm   mm      mm  mm   mm  mm   mm
     waist 0      yes   0  0.5  1241.1   0  0.5   0  0.5
     """
-  with_bench(text, () => {
-    expect run_command("bench out") == CommandResult {
-      stdout: "{tables}\n",
-      stderr: "beam-modes: line 8: {too_bright} 2.547 W/mm2: plane-2.ppm, plane-4.ppm\n",
-    }
-  })
+  expect_tables(
+    text,
+    tables,
+    warnings: "beam-modes: line 8: {too_bright} 2.547 W/mm2: plane-2.ppm, plane-4.ppm\n",
+  )
 }
 
 test "a plane is judged by its peak, and not by its label" with scenarios {
@@ -1475,55 +1454,4 @@ test "a negative weight that's too small for a float is refused" with scenarios 
     "waist 0.5 mm\nmode 0 0 weight 1 phase 0 deg\nmode 1 0 weight -1e-999 phase 0 deg\ngap 100 mm\n",
     "line 3: a weight is a number that's 0 or more",
   )
-}
-
-// Each number in a bench file that can't be negative is at the N of one of these.
-const never_negative: List<Text> = [
-  "wavelength N nm",
-  "waist N mm",
-  "mode N 1 weight 1 phase 0 deg",
-  "mode 1 N weight 1 phase 0 deg",
-  "mode 1 0 weight N phase 0 deg",
-  "gap N mm",
-  "plane N mm",
-  "plane waist N",
-  "plane gouy N deg",
-  "plane gouy N rad",
-  "scale N W/mm2",
-]
-
-// The message for a bench that begins with this line, or none if it's accepted.
-fn refusal_of(line: Str) -> Text? {
-  _ = {
-    setup = bench.parse("{line}\nwaist 1 mm\nmode 0 0 weight 1 phase 0 deg\ngap 1 m")
-    finding.sites(setup.layout.planes, stretch.along(setup, Trace(setup)))
-  } catch refusal.Refusal(e) {
-    return e.message()
-  }
-
-  none
-}
-
-type Significand = Int where 1 <= it <= 999
-type Zeros = Int where 0 <= it <= 1000
-
-test "a number that can't be negative is refused by its line if it's written so, however small" (
-  digits: Significand,
-  zeros: Zeros,
-) {
-  for line in never_negative {
-    for number in [
-      "-{digits}e-{zeros}",
-      "-0.{"0".repeat(zeros)}{digits}",
-      "-{digits}e-1{"0".repeat(zeros)}",
-    ] {
-      expect refusal_of(line.replace("N", number)) is some(message)
-        and message.starts_with("line 1: ")
-    }
-  }
-}
-
-test "a zero with a minus sign is 0" {
-  (line, zero) = (each(never_negative), each("0", "00", "0.000", ".0", "0e5", "0e-999"))
-  expect refusal_of(line.replace("N", "-{zero}")) == refusal_of(line.replace("N", zero))
 }
