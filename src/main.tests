@@ -10,7 +10,65 @@ import ./length { Meters }
 import ./picture { Area }
 import ./reading { Image }
 
-const focus = """
+pub fn with_bench(text: Str, scene: fn()) {
+  scenarios.run(main, autostart: false, files: [("bench", text)], scene)
+}
+
+// The run succeeds, and prints just these tables and warnings.
+pub fn expect_tables(text: Str, tables: Str, warnings: Str = "") {
+  with_bench(text, () => {
+    expect run_command("bench out") == CommandResult { stdout: "{tables}\n", stderr: warnings }
+  })
+}
+
+// The run prints just this message, and doesn't even make the folder.
+pub fn expect_refusal(text: Str, message: Str) {
+  with_bench(text, () => {
+    expect run_command("bench out")
+      == CommandResult { exit_code: 1, stderr: "beam-modes: {message}\n" }
+    scenarios.main_host().edit_disk(disk => {
+      with Fs, Disk, FileInfo, FileControl = edit disk { expect not io.exists("out") }
+    })
+  })
+}
+
+// The rows of the table with this index, without its two lines of headings.
+pub fn table_rows(printed: Str, index: Int) -> List<Str> {
+  table_text = printed.split_text("\n\n").get(index) else panic("there are three tables")
+  copy table_text.lines()[2..]
+}
+
+pub fn number_in(cell: Str) -> F64 { cell.to_float() else panic("it's a number") }
+
+pub fn is_whole_ppm(name: Str) -> Bool {
+  read_file_bytes(name) is some(file) and Image.of(file) is not none
+}
+
+pub fn saved_image(name: Str) -> Image {
+  Image.of(read_file_bytes(name) else panic("it's missing")) else panic("it's not a whole PPM")
+}
+
+// The top label of a cross-section's intensity bar, as it's written there.
+pub fn top_label(folder: Str, number: Int) -> Text {
+  image = saved_image("{folder}/plane-{number}.ppm")
+  [_, bar, phase_plot, _] = image.frames() else panic("there are two plots, each with a bar")
+  image.text(bar.right() + 6, phase_plot.left - 100, bar.top)
+}
+
+pub fn intensity_tops(folder: Str) -> List<F64> {
+  [1, 2, 3, 4].map(number => number_in(top_label(folder, number)))
+}
+
+// A plain 1 mm beam, whose bench goes on from line 3.
+pub const plain_beam = "waist 1 mm\nmode 0 0 weight 1 phase 0 deg"
+
+pub const plain_mode_table = """
+          power  phase
+              %    deg
+  HG0,0  100.00   0.00
+  """
+
+pub const focus = """
   waist 0.5 mm
   mode 0 0 weight 2 phase 0 deg
   mode 1 0 weight 1 phase 90 deg
@@ -18,6 +76,33 @@ const focus = """
   lens 200 mm
   gap 400 mm
   plane 300 mm
+  """
+
+pub const tight_focus = """
+  waist 5 mm
+  mode 0 0 weight 1 phase 0 deg
+  lens 5 mm
+  gap 10 mm
+  plane 5 mm
+  """
+
+// Its planes' peaks are about 4.6, 78, 75 and 26 W/mm².
+pub const telephoto = """
+  wavelength 1064 nm
+  waist 0.37 mm at -90 mm
+  mode 0 0 weight 1 phase 0 deg
+  mode 1 0 weight 0.2 phase 0 deg
+  mode 2 0 weight 0.1 phase 90 deg
+  mode 0 2 weight 0.1 phase 90 deg
+  gap 250 mm
+  lens -100 mm
+  gap 180 mm
+  lens 150 mm
+  gap 700 mm
+  plane 0 mm
+  plane waist 2
+  plane gouy 90 deg
+  plane gouy 180 deg
   """
 
 const focus_table = """
@@ -39,34 +124,6 @@ const focus_table = """
   waist 0      yes           0      0.5  1241.1           0   0.59161           0      0.5
   waist 1      yes  297.420099  0.08031   32.02  298.595341  0.070116  297.420099  0.08031
   """
-
-fn with_bench(text: Str, scene: fn()) {
-  scenarios.run(main, autostart: false, files: [("bench", text)], scene)
-}
-
-// The run succeeds, and prints just these tables and warnings.
-fn expect_tables(text: Str, tables: Str, warnings: Str = "") {
-  with_bench(text, () => {
-    expect run_command("bench out") == CommandResult { stdout: "{tables}\n", stderr: warnings }
-  })
-}
-
-// The run prints just this message, and doesn't even make the folder.
-fn expect_refusal(text: Str, message: Str) {
-  with_bench(text, () => {
-    expect run_command("bench out")
-      == CommandResult { exit_code: 1, stderr: "beam-modes: {message}\n" }
-    scenarios.main_host().edit_disk(disk => {
-      with Fs, Disk, FileInfo, FileControl = edit disk { expect not io.exists("out") }
-    })
-  })
-}
-
-// The rows of the table with this index, without its two lines of headings.
-fn table_rows(printed: Str, index: Int) -> List<Str> {
-  table_text = printed.split_text("\n\n").get(index) else panic("there are three tables")
-  copy table_text.lines()[2..]
-}
 
 test "the table has a row for the input, each element and each plane" with scenarios {
   expect_tables(focus, focus_table)
@@ -93,67 +150,6 @@ test "Gouy phases are shown unwrapped, and a mode's is (m + n + 1) times the bea
   })
 }
 
-test "a bad bench is refused by line number, and nothing is drawn" with scenarios {
-  (line, message) = each(
-    ("gap -5 mm", "a gap can't be negative"),
-    ("plane 501 mm", "the plane is outside the bench, which runs from 0 to 500 mm"),
-    ("lens 50", "expected a line such as `lens 100 mm`"),
-    ("mirror 5 mm", "a line begins with one of: wavelength, waist, mode, gap, lens, plane, scale"),
-    ("gap five mm", "the length isn't a number"),
-    ("gap 5 in", "a length's unit is nm, um, mm, cm or m"),
-    ("gap 2e6 m", "a length can't be more than 1,000 km"),
-    ("gap 1e6 m", "the bench can't be longer than 1,000 km"),
-    ("wavelength 0 nm", "the wavelength has to be more than 0"),
-    ("waist 1 mm", "this waist was already given"),
-    ("mode 101 0 weight 1 phase 0 deg", "a mode's orders are whole numbers from 0 to 100"),
-    ("mode 2 0 weight -1 phase 0 deg", "a weight is a number that's 0 or more"),
-    ("mode 2 0 weight 1 phase 1 turn", "a phase is a number, and then deg or rad"),
-    ("lens 0 mm", "a focal length can't be 0"),
-    ("plane waist 0.5", "a waist's number is whole, and 0 or more, as in `plane waist 1`"),
-    ("plane waist 2", "there's no such waist, as this bench's last is waist 1"),
-    ("scale 4", "a scale is a number from 1e-30 to 1e30, and then W/mm2 or W/mm²"),
-  )
-  expect_refusal("{focus}\n{line}", "line 8: {message}")
-}
-
-test "a bench that can't be traced, or lacks a line, is refused too" with scenarios {
-  (text, message) = each(
-    (Text("{focus}\nlens 1 nm\ngap 1000 m"), "line 9: the beam's radius grows past 1,000 km here"),
-    (Text("gap 1 m"), "there's no waist; add a line such as `waist 0.5 mm`"),
-    (
-      Text("waist 1 mm"),
-      "no mode has any weight; add a line such as `mode 0 0 weight 1 phase 0 deg`",
-    ),
-  )
-  expect_refusal(text, message)
-}
-
-test "a wrong command line exits with 2" with scenarios {
-  with_bench(focus, () => {
-    expect run_command(each("bench", "bench out more")).exit_code == 2
-  })
-}
-
-test "a rerun replaces its own pictures, and leaves other files alone" with scenarios {
-  with_bench(focus, () => {
-    for name in ["side", "plane-1", "plane-2"] { write_file("out/{name}.ppm", "earlier") }
-    expect run_command("bench out").exit_code == 0
-    expect is_whole_ppm("out/side.ppm") and is_whole_ppm("out/plane-1.ppm")
-    expect read_file("out/plane-2.ppm") == "earlier"
-  })
-}
-
-test "a file that can't be read exits with 2" with scenarios {
-  with_bench(focus, () => {
-    expect run_command("x out")
-      == CommandResult { exit_code: 2, stderr: "beam-modes: \"x\": no such file or folder\n" }
-  })
-}
-
-fn is_whole_ppm(name: Str) -> Bool {
-  read_file_bytes(name) is some(file) and Image.of(file) is not none
-}
-
 test "there's a side view, and a picture of each plane, numbered in the file's order"
     with scenarios {
   with_bench("{focus}\nplane 0 mm", () => {
@@ -168,14 +164,6 @@ test "there's a side view, and a picture of each plane, numbered in the file's o
   })
 }
 
-test "the bench file isn't overwritten" with scenarios {
-  with_bench(focus, () => {
-    write_file("plane-1.ppm", focus)
-    expect run_command("plane-1.ppm .").exit_code == 2
-    expect read_file("plane-1.ppm") == focus
-  })
-}
-
 test "the smallest and largest lengths are drawn, with their labels" with scenarios {
   elements = each(
     "waist 0.001 nm\nwavelength 0.001 nm\ngap 0.001 nm\nplane 0.001 nm",
@@ -185,16 +173,6 @@ test "the smallest and largest lengths are drawn, with their labels" with scenar
   with_bench("mode 3 0 weight 1e308 phase -1e308 deg\n{elements}", () => {
     expect run_command("bench out").exit_code == 0
     expect is_whole_ppm("out/side.ppm") and is_whole_ppm("out/plane-1.ppm")
-  })
-}
-
-test "a picture that can't be saved exits with 2, and no table is printed" with scenarios {
-  with_bench(focus, () => {
-    write_file("out/plane-1.ppm/in-the-way", "")
-    outcome = run_command("bench out")
-    expect outcome.exit_code == 2
-      and outcome.stdout == ""
-      and outcome.stderr.contains("plane-1.ppm")
   })
 }
 
@@ -222,10 +200,6 @@ type Snapshot {
   section: Image,
   side: Image,
   field: List<List<Complex>>,
-}
-
-fn saved_image(name: Str) -> Image {
-  Image.of(read_file_bytes(name) else panic("it's missing")) else panic("it's not a whole PPM")
 }
 
 // Runs the command on a lopsided mix.
@@ -350,26 +324,7 @@ test "the table's widths are those of diffraction's light" with scenarios {
   }
 }
 
-test "a power cut after a run leaves no picture empty or cut short" with scenarios {
-  with_bench(focus, () => {
-    expect run_command("bench out").exit_code == 0
-    seed = each(0..8)  // This chooses which of the writes that weren't synced are lost.
-    scenarios.main_host().edit_disk(disk => disk.restart(seed))
-    for name in ["out/side.ppm", "out/plane-1.ppm"] {
-      expect read_file_bytes(name) is none or is_whole_ppm(name)
-    }
-  })
-}
-
 const too_steep = "warning: the beam is too steep for paraxial optics"
-
-const tight_focus = """
-  waist 5 mm
-  mode 0 0 weight 1 phase 0 deg
-  lens 5 mm
-  gap 10 mm
-  plane 5 mm
-  """
 
 const tight_focus_table = """
           power  phase
@@ -489,15 +444,6 @@ test "a run that's refused or fails prints its error alone" with scenarios {
   })
 }
 
-// A plain 1 mm beam, whose bench goes on from line 3.
-const plain_beam = "waist 1 mm\nmode 0 0 weight 1 phase 0 deg"
-
-const plain_mode_table = """
-          power  phase
-              %    deg
-  HG0,0  100.00   0.00
-  """
-
 test "a plane at the sum that a script printed is on the bench" with scenarios {
   tables = """
                   z       w      Wx      Wy           R  Gouy  HG0,0
@@ -539,17 +485,6 @@ test "a plane is after a lens that a script's gaps put a hair past it" with scen
     "{plain_beam}\n{gaps}lens 100 mm\ngap 10 mm\nplane 100 mm",
     "{plain_mode_table}\n\n{tables}",
   )
-}
-
-test "half a picometer past the end is refused, and so is any negative gap or plane"
-    with scenarios {
-  outside = "the plane is outside the bench, which runs from 0 to 300 mm"
-  (lines, message) = each(
-    ("plane 300.0000000004 mm\nplane 300.0000000005 mm", Text("line 5: {outside}")),
-    ("plane -0.0000000001 mm", Text("line 4: {outside}")),
-    ("gap -0.0000000001 mm", Text("line 4: a gap can't be negative")),
-  )
-  expect_refusal("{plain_beam}\ngap 300 mm\n{lines}", message)
 }
 
 const not_from_this_bench = "beam-modes: warning: not from this bench:"
@@ -719,8 +654,6 @@ test "a waist that's more than 1,000 km away is far" with scenarios {
     """)
 }
 
-fn number_in(cell: Str) -> F64 { cell.to_float() else panic("it's a number") }
-
 test "a waist's row has the least widths that the table shows along its stretch" with scenarios {
   modes = diffraction.mix_text.replace("0.25 mm", "0.25 mm at 200 mm")
   bench_text = "{modes}\ngap 100 mm\nlens 150 mm\n{"gap 1 mm\n".repeat(300)}"
@@ -804,40 +737,6 @@ test "a plane at a waist where the next lens stands shows the beam after the len
     waist 2       no  125.177676  0.070962  24.999  125.177676  0.070962  125.177676  0.070962
     waist 3       no  124.218764  0.080364  32.063  124.218764  0.080364  124.218764  0.080364
     """)
-}
-
-test "a plane at a waist that isn't reached is refused, with the waist's place" with scenarios {
-  text = """
-    waist 1 mm
-    mode 0 0 weight 1 phase 0 deg
-    lens 200 mm
-    gap 150 mm
-    plane waist 0
-    plane waist 1
-    """
-  expect_refusal(
-    text,
-    "line 6: the waist isn't reached: it's at 199.675945 mm, and its stretch runs from 0 to 150 mm",
-  )
-}
-
-test "a plane at a far waist is refused too" with scenarios {
-  expect_refusal(
-    "waist 1 m\nmode 0 0 weight 1 phase 0 deg\ngap 100000 m\nlens 1000000 m\nplane waist 1",
-    "line 5: the waist isn't reached: it's far (over 1,000 km away), "
-      + "and its stretch runs from 100000000 to 100000000 mm",
-  )
-}
-
-test "every other refusal comes before a plane that can't be found" with scenarios {
-  (rest, message) = each(
-    (Text("{focus}\nplane"), "line 9: expected a line such as `plane 150 mm`"),
-    (Text("{focus}\ngap -1 mm"), "line 9: a gap can't be negative"),
-    (Text("plane 1 mm"), "line 2: the plane is outside the bench, which runs from 0 to 0 mm"),
-    (Text("{focus}\nlens 1 nm\ngap 1000 m"), "line 10: the beam's radius grows past 1,000 km here"),
-    (Text("gap 1 m"), "there's no waist; add a line such as `waist 0.5 mm`"),
-  )
-  expect_refusal("plane waist 9\n{rest}", message)
 }
 
 test "found planes are numbered in the file's order, and a mix needn't be narrowest at a waist"
@@ -955,28 +854,6 @@ test "a waist and a phase are found at the end of a bench that a script wrote" w
     """)
 }
 
-test "the first plane that can't be found is the one that's refused" with scenarios {
-  text = """
-    waist 0.3 mm
-    mode 0 0 weight 1 phase 0 deg
-    gap 100 mm
-    lens 100 mm
-    gap 300 mm
-    plane gouy 90 deg
-    plane gouy 450 deg
-    plane waist 2
-    """
-  expect_refusal(
-    text,
-    "line 7: the Gouy phase isn't reached: it's only 173.614959128 deg at the bench's end",
-  )
-  expect_refusal(text.replace("450", "-450"), "line 7: a Gouy phase can't be negative")
-  expect_refusal(
-    "plane waist 2\n{text.replace("450", "-450")}",
-    "line 1: there's no such waist, as this bench's last is waist 1",
-  )
-}
-
 test "a found plane's picture is the one that typing in its z gives" with scenarios {
   text = each(
     Text("{diffraction.mix_text}\ngap 100 mm\nlens 170 mm\ngap 300 mm"),
@@ -998,22 +875,6 @@ test "a found plane's picture is the one that typing in its z gives" with scenar
       expect read_file_bytes("found/{name}") == read_file_bytes("typed/{name}")
     }
   })
-}
-
-test "a bench with a scale is refused by the right line" with scenarios {
-  beam = "waist 0.5 mm\nmode 0 0 weight 1 phase 0 deg"
-  bad_scale = "a scale is a number from 1e-30 to 1e30, and then W/mm2 or W/mm²"
-  expect_refusal("{beam}\nscale 0 W/mm2\ngap 100 mm\nplane 50 mm\n", "line 3: {bad_scale}")
-  expect_refusal("{beam}\ngap 100 mm\nplane 50 mm\nscale 2e30 W/mm2\n", "line 5: {bad_scale}")
-  expect_refusal("{beam}\ngap -100 mm\nscale 400 W/cm2\nplane 0 mm\n", "line 4: {bad_scale}")
-  expect_refusal(
-    "scale 4 W/mm2\n{beam}\ngap 100 mm\nplane 50 mm\nscale 4 W/mm2\n",
-    "line 6: this scale was already given",
-  )
-  expect_refusal(
-    "scale 4 W/mm2\n{beam}\ngap 100 mm\nplane 101 mm\n",
-    "line 5: the plane is outside the bench, which runs from 0 to 100 mm",
-  )
 }
 
 test "a bench with no planes may have a scale" with scenarios {
@@ -1083,36 +944,6 @@ test "two planes on one scale can be compared by their colors" with scenarios {
       expect (across.value(plot.right()) / radius).is_near(hermite.reach(0) / 2.0.sqrt(), 0.02)
     }
   })
-}
-
-// Its planes' peaks are about 4.6, 78, 75 and 26 W/mm².
-const telephoto = """
-  wavelength 1064 nm
-  waist 0.37 mm at -90 mm
-  mode 0 0 weight 1 phase 0 deg
-  mode 1 0 weight 0.2 phase 0 deg
-  mode 2 0 weight 0.1 phase 90 deg
-  mode 0 2 weight 0.1 phase 90 deg
-  gap 250 mm
-  lens -100 mm
-  gap 180 mm
-  lens 150 mm
-  gap 700 mm
-  plane 0 mm
-  plane waist 2
-  plane gouy 90 deg
-  plane gouy 180 deg
-  """
-
-// The top label of a cross-section's intensity bar, as it's written there.
-fn top_label(folder: Str, number: Int) -> Text {
-  image = saved_image("{folder}/plane-{number}.ppm")
-  [_, bar, phase_plot, _] = image.frames() else panic("there are two plots, each with a bar")
-  image.text(bar.right() + 6, phase_plot.left - 100, bar.top)
-}
-
-fn intensity_tops(folder: Str) -> List<F64> {
-  [1, 2, 3, 4].map(number => number_in(top_label(folder, number)))
 }
 
 test "typed and found planes of a mix all end at the scale" with scenarios {
@@ -1398,18 +1229,6 @@ test "lenses in contact are labeled with their number, and not with the first's 
   })
 }
 
-test "the advice for a mistyped waist has a place just if the line does" with scenarios {
-  mode = "mode 0 0 weight 1 phase 0 deg"
-  expect_refusal(
-    "waist 1 mm at 50mm\n{mode}\ngap 100 mm\n",
-    "line 1: expected a line such as `waist 0.5 mm at 250 mm`",
-  )
-  expect_refusal(
-    "{mode}\nwaist 1mm\ngap 100 mm\n",
-    "line 2: expected a line such as `waist 0.5 mm`",
-  )
-}
-
 test "an input phase that rounds to a whole turn shows as 0.00, and a Gouy phase doesn't"
     with scenarios {
   text = """
@@ -1447,11 +1266,4 @@ test "an input phase that rounds to a whole turn shows as 0.00, and a Gouy phase
     waist 1      yes  200  0.040285  8.0571  199.999951  0.046517    199.9996  0.046517
     waist 2      yes  400       0.5  1241.1  400.005025    0.4714  400.041129    0.4714
     """)
-}
-
-test "a negative weight that's too small for a float is refused" with scenarios {
-  expect_refusal(
-    "waist 0.5 mm\nmode 0 0 weight 1 phase 0 deg\nmode 1 0 weight -1e-999 phase 0 deg\ngap 100 mm\n",
-    "line 3: a weight is a number that's 0 or more",
-  )
 }
