@@ -1,6 +1,4 @@
-import ./finding
-import ./stretch
-import ./tracing { Trace }
+import ./benches { gaussian, sites_of }
 
 const relay = """
   # A comment, and then a blank line.
@@ -381,13 +379,7 @@ const never_negative: List<Text> = [
 
 // The message for a bench that begins with this line, or none if it's accepted.
 fn refusal_of(line: Str) -> Text? {
-  _ = {
-    bench = parse("{line}\nwaist 1 mm\nmode 0 0 weight 1 phase 0 deg\ngap 1 m")
-    finding.sites(bench.layout.planes, stretch.along(bench, Trace(bench)))
-  } catch Refusal(e) {
-    return e.message()
-  }
-
+  _ = sites_of(gaussian("{line}\nwaist 1 mm\ngap 1 m")) catch Refusal(e) { return e.message() }
   none
 }
 

@@ -1,9 +1,20 @@
-// Kinds of bench for tests to generate.
+// Benches for tests to use or generate, and the way from one to its stretches and planes.
 import math { pi }
-import ./bench
+import ./bench as bench_file { Bench }
 import ./diffraction { Complex }
+import ./finding { Site }
 import ./refusal { Refusal }
+import ./stretch { Stretch }
 import ./tracing { Trace }
+
+// The bench that has these lines, and then the fundamental mode.
+pub fn gaussian(lines: Str) -> Bench { bench_file.parse("{lines}\nmode 0 0 weight 1 phase 0 deg") }
+
+pub fn stretches_of(bench: Bench) -> List<Stretch> { stretch.along(bench, Trace(bench)) }
+
+pub fn sites_of(bench: Bench) -> List<Site> {
+  finding.sites(bench.layout.planes, stretches_of(bench))
+}
 
 pub type Millimeters = Int where 1 <= it <= 2000
 
@@ -44,7 +55,7 @@ fn is_too_wide(waist_at: Centimeters, pairs: Pairs) -> Bool {
 
 // Returns none for a bench whose beam grows too wide, which has to be refused.
 pub fn pairs_trace(waist_at: Centimeters, pairs: Pairs) -> Trace? {
-  setup = bench.parse(pairs_text(waist_at, pairs))
+  setup = bench_file.parse(pairs_text(waist_at, pairs))
   if not is_too_wide(waist_at, pairs) { return Trace(setup) }
   expect Trace(setup) fails Refusal { problem: :beam_too_wide, .. }
   none

@@ -1,11 +1,6 @@
 import ./bench as bench_file
-import ./benches { Cells, Centimeters, Pairs, cells_text, pairs_text, pairs_trace }
-import ./stretch as stretches
-import ./tracing { Trace }
-
-fn sites_of(lines: Str) -> List<Site> {
-  bench = bench_file.parse("{lines}\nmode 0 0 weight 1 phase 0 deg")
-  sites(bench.layout.planes, stretches.along(bench, Trace(bench)))
+import ./benches {
+  Cells, Centimeters, Pairs, cells_text, gaussian, pairs_text, pairs_trace, sites_of,
 }
 
 test "a waist at either end of its stretch is reached, and is flat unless the next lens is there" {
@@ -18,18 +13,18 @@ test "a waist at either end of its stretch is reached, and is flat unless the ne
     ("at 4.999998 mm\ngap 5 mm\nlens 1 m", Site { at: 0.004_999_998, is_flat: true }),
   ]
   (rest, site) = each(cases)
-  expect sites_of("plane waist 0\nwaist 1 mm {rest}") == [site]
+  expect sites_of(gaussian("plane waist 0\nwaist 1 mm {rest}")) == [site]
 }
 
 test "a waist that's outside its stretch isn't reached, even if it's on the bench" {
   text = "plane waist 0\nwaist 1 mm at 5.000002 mm\ngap 5 mm\n{each("", "lens 1 m\ngap 1 m")}"
-  expect sites_of(text) fails Refusal(refusal)
+  expect sites_of(gaussian(text)) fails Refusal(refusal)
     and refusal == Refusal { line: 1, problem: :waist_not_reached(0.005_000_002, 0, 0.005) }
 }
 
 test "a waist past the last doesn't exist, however large its number" {
   number = each("2", "9223372036854775807", "+99999999999999999999")
-  expect sites_of("waist 1 mm\nlens 1 m\nplane 0 m\nplane waist {number}") fails Refusal {
+  expect sites_of(gaussian("waist 1 mm\nlens 1 m\nplane 0 m\nplane waist {number}")) fails Refusal {
     line: 4,
     problem: :no_such_waist(1),
   }
@@ -37,7 +32,7 @@ test "a waist past the last doesn't exist, however large its number" {
 
 test "a Gouy phase that's negative as written is refused, however small" {
   phase = "{each("-90", "-1e-12", "-1e-400", "-1e999")} {each("deg", "rad")}"
-  expect sites_of("waist 1 mm\ngap 1 m\nplane gouy {phase}") fails Refusal {
+  expect sites_of(gaussian("waist 1 mm\ngap 1 m\nplane gouy {phase}")) fails Refusal {
     line: 3,
     problem: :negative_gouy,
   }
@@ -45,13 +40,13 @@ test "a Gouy phase that's negative as written is refused, however small" {
 
 test "a Gouy phase of 0 is at the start, on any bench" {
   elements = each("", "gap 1 m", "lens 1 m\nlens 1 m\ngap 1 m")
-  expect sites_of("waist 1 mm at 2 m\n{elements}\nplane gouy {each("0", "-0.0")} deg")
+  expect sites_of(gaussian("waist 1 mm at 2 m\n{elements}\nplane gouy {each("0", "-0.0")} deg"))
     == [Site { at: 0 }]
 }
 
 test "a Gouy phase that no gap could add isn't reached, and isn't wrapped" {
   phase = each("90 deg", "180 deg", "360 deg", "370 deg", "1e300 rad", "1e999 deg")
-  expect sites_of("waist 1 mm\ngap 1e6 m\nplane gouy {phase}") fails Refusal {
+  expect sites_of(gaussian("waist 1 mm\ngap 1e6 m\nplane gouy {phase}")) fails Refusal {
     line: 3,
     problem: :gouy_not_reached(_),
   }
@@ -68,14 +63,17 @@ test "a Gouy phase is rounded to an end of its stretch before it's judged" {
     ("gap 99.9999991 mm\nlens 1 m", "99.9999991"),
   )
   text = "wavelength 3.141592654 mm\nwaist 1 mm at 100 mm\nplane gouy {100.0.atan()} rad"
-  expect sites_of("{text}\n{elements}") == [Site { at: length.read(expected, "mm") }]
-  expect sites_of("{text}\ngap 99.9999989 mm") fails Refusal { problem: :gouy_not_reached(_), .. }
+  expect sites_of(gaussian("{text}\n{elements}")) == [Site { at: length.read(expected, "mm") }]
+  expect sites_of(gaussian("{text}\ngap 99.9999989 mm")) fails Refusal {
+    problem: :gouy_not_reached(_),
+    ..,
+  }
 }
 
 test "a waist or a phase that's at the bench's end on paper is on the bench" (cells: Cells) {
   planes = "plane waist {cells.size}\nplane gouy {90 * cells.size} deg"
   end = length.read("{2 * cells.sum(focus => Int(focus))}", "mm")
-  expect sites_of("waist {each("0.05", "2", "20")} mm\n{cells_text(cells)}{planes}")
+  expect sites_of(gaussian("waist {each("0.05", "2", "20")} mm\n{cells_text(cells)}{planes}"))
     == [Site { at: end, is_flat: true }, Site { at: end }]
 }
 
@@ -89,7 +87,7 @@ test "on any bench, a Gouy phase is found where the beam passes it, or else it n
   bench = bench_file.parse("plane gouy {degrees} deg\n{pairs_text(waist_at, pairs)}")
   path = pairs_trace(waist_at, pairs) else return
   gouy = F64(degrees).to_radians()
-  found = sites(bench.layout.planes, stretches.along(bench, path)) catch refusal {
+  found = sites_of(bench) catch refusal {
     expect refusal is Refusal { line: 1, problem: :gouy_not_reached(_) }
     expect path.beam_at(bench.layout.length).gouy < gouy
     return

@@ -1,17 +1,13 @@
 import math { pi }
 import ./bench as bench_file
+import ./benches { sites_of }
 import ./font
 import ./reading { Image }
-import ./stretch
 
-fn side_view_of(bench: Bench) -> Picture {
-  path = Trace(bench)
-  draw(bench, path, finding.sites(bench.layout.planes, stretch.along(bench, path)))
-}
+fn side_view_of(bench: Bench) -> Picture { draw(bench, Trace(bench), sites_of(bench)) }
 
 fn picture_of(text: Str) -> Picture {
-  bench = bench_file.parse("waist 1 mm\nmode 0 0 weight 1 phase 0 deg\n{text}")
-  side_view_of(bench)
+  side_view_of(bench_file.parse("waist 1 mm\nmode 0 0 weight 1 phase 0 deg\n{text}"))
 }
 
 fn brightness(picture: Picture, plot: Area, column: Int, row: Int) -> Int {

@@ -1,11 +1,10 @@
 import math { pi }
 import ./bench as bench_file
+import ./benches { gaussian }
 import ./layout { Element, FocalLength, Layout }
 import ./length { Length, PositiveLength }
 
-fn bench_of(elements: Str) -> Bench {
-  bench_file.parse("waist 1 mm\n{elements}\nmode 0 0 weight 1 phase 0 deg")
-}
+fn bench_of(elements: Str) -> Bench { gaussian("waist 1 mm\n{elements}") }
 
 fn trace_of(elements: Str) -> Trace { Trace(bench_of(elements)) }
 
