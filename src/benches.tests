@@ -1,8 +1,7 @@
 // Benches for tests to use or generate, and the way from one to its stretches and planes.
-import math { pi }
 import ./bench as bench_file { Bench }
-import ./diffraction { Complex }
 import ./finding { Site }
+import ./rays { Ray }
 import ./refusal { Refusal }
 import ./stretch { Stretch }
 import ./tracing { Trace }
@@ -42,12 +41,11 @@ pub fn pairs_text(waist_at: Centimeters, pairs: Pairs) -> Text {
 
 // Whether ray optics takes the beam's radius past 1,000 km, where a bench is refused.
 fn is_too_wide(waist_at: Centimeters, pairs: Pairs) -> Bool {
-  var slope = Complex { re: 0, im: 632.8e-9 / (pi * 0.0003) }
-  var height = Complex { re: 0.0003, im: 0 } - slope * (F64(waist_at) / 100)
+  var ray = Ray(632.8e-9, 0.0003, F64(waist_at) / 100)
   for (focal_length, gap) in pairs {
-    if focal_length != 0 { slope -= height / (F64(focal_length) / 100) }
-    height += slope * (F64(gap.abs()) / 100)
-    if height.power().sqrt() > 1e6 { return true }
+    if focal_length != 0 { ray.bend(F64(focal_length) / 100) }
+    ray.travel(F64(gap.abs()) / 100)
+    if ray.radius() > 1e6 { return true }
   }
 
   false

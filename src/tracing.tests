@@ -1,8 +1,8 @@
-import math { pi }
 import ./bench as bench_file
 import ./benches { gaussian }
 import ./layout { Element, FocalLength, Layout }
 import ./length { Length, PositiveLength }
+import ./rays { Ray, Step }
 
 fn bench_of(elements: Str) -> Bench { gaussian("waist 1 mm\n{elements}") }
 
@@ -68,37 +68,16 @@ test "on any bench the numbers stay finite, and the Gouy phase never goes back" 
 
 // Whole centimeters, so that lenses often focus on each other and on planes.
 type Centimeters = Int where 0 <= it <= 60
-type Step = gap(Centimeters) | converge(Centimeters) | diverge(Centimeters)
-type Steps = List<Step> where it.size <= 8
-
-// A complex ray. At the input's waist it has a height of 1 and a slope of i over the Rayleigh
-// range. Its height has the beam's radius in waists as its size, and turns as far as the Gouy phase
-// does.
-type Ray { height: (F64, F64), slope: (F64, F64), angle: F64 = 0 }
-
-fn Ray.travel(edit self, meters: F64) {
-  (re, im) = @height
-  @height = (re + meters * @slope.0, im + meters * @slope.1)
-
-  // A straight line turns less than half a turn about the origin.
-  @angle += (re * @height.1 - im * @height.0).atan2(re * @height.0 + im * @height.1)
-}
-
-fn Ray.bend(edit self, focal_length: F64) {
-  @slope = (@slope.0 - @height.0 / focal_length, @slope.1 - @height.1 / focal_length)
-}
+type Steps = List<Step<Centimeters>> where it.size <= 8
 
 test "at every centimeter of any bench, the beam is the one that ray optics gives" (steps: Steps) {
   (nanometers, waist) = each((405.0, 2e-3), (1064.0, 3e-4), (10600.0, 5e-5))
-  rayleigh_range = pi * waist * waist / (nanometers * 1e-9)
   waist_at = each(0.0, 0.25, -0.1)
   var text = "wavelength {nanometers} nm\nwaist {waist} m at {waist_at} m\n"
   text.add("mode 0 0 weight 1 phase 0 deg\n")
 
   // The ray at each centimeter, after any lenses that stand there.
-  var rays: List<Ray> = [
-    Ray { height: (1, -waist_at / rayleigh_range), slope: (0, 1 / rayleigh_range) },
-  ]
+  var rays: List<Ray> = [Ray(nanometers * 1e-9, waist, waist_at)]
   for step in steps {
     match step {
       :gap(centimeters) => {
@@ -119,13 +98,11 @@ test "at every centimeter of any bench, the beam is the one that ray optics give
   path = Trace(bench_file.parse(text))
   for centimeters, ray in rays {
     beam = path.beam_at(length.read("{centimeters}", "cm"))
-    size = ray.height.0.hypot(ray.height.1)
-    expect beam.radius().is_near(waist * size, 1e-6 * waist * size)
-    expect beam.gouy.is_near(ray.angle, 1e-6)
+    expect beam.radius().is_near(ray.radius(), 1e-6 * ray.radius())
+    expect beam.gouy.is_near(ray.gouy, 1e-6)
 
-    curvature = (ray.slope.0 * ray.height.0 + ray.slope.1 * ray.height.1) / size.powi(2)
     shown = beam.wavefront_radius().map(radius => 1 / radius) else 0
-    expect shown.is_near(curvature, 1e-6 * ray.slope.0.hypot(ray.slope.1) / size)
+    expect shown.is_near(ray.curvature(), 1e-6 * ray.divergence() / ray.radius())
   }
 }
 

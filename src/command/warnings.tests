@@ -1,12 +1,11 @@
 // The three warnings, each in the order that it's printed, and then all of them together.
 import file_details
-import math { pi }
 import server/scenarios { CommandResult, read_file, run_command, write_file }
-import ../diffraction { Complex }
 import ../main {
   expect_tables, intensity_tops, is_whole_ppm, number_in, plain_mode_table, telephoto, tight_focus,
   top_label, with_bench,
 }
+import ../rays { Ray, Step }
 
 const too_steep = "warning: the beam is too steep for paraxial optics"
 const not_from_this_bench = "beam-modes: warning: not from this bench:"
@@ -95,11 +94,8 @@ test "a high order makes the input too steep, and the waist's line is named once
 type LowOrder = Int where 0 <= it <= 3
 type Micrometers = Int where 1 <= it <= 300
 type Millimeters = Int where 1 <= it <= 20
-type Step = gap(Millimeters) | converge(Millimeters) | diverge(Millimeters)
-type Steps = List<Step> where it.size <= 6
+type Steps = List<Step<Millimeters>> where it.size <= 6
 
-// The model follows a complex ray. The size of its slope is the angle at which the beam spreads
-// from the waist that it has in that stretch, so the model never has to find a waist.
 test "on any bench, the warning names the first line where the beam is too steep, if there's one" (
   waist: Micrometers,
   is_infrared: Bool,
@@ -113,21 +109,20 @@ test "on any bench, the warning names the first line where the beam is too steep
     "waist {waist} um",
   ]
 
-  var height = Complex { re: F64(waist) * 1e-6, im: 0 }
-  var slope = Complex { re: 0, im: F64(nanometers) * 1e-9 / (pi * height.re) }
-  steepest_slope = 0.2 / F64(2 * max(lit.0, lit.1) + 1).sqrt()
-  var steep_lines: List<Int> = if slope.im > steepest_slope { [lines.size] } else { [] }
+  var ray = Ray(F64(nanometers) * 1e-9, F64(waist) * 1e-6)
+  limit = 0.2 / F64(2 * max(lit.0, lit.1) + 1).sqrt()
+  var steep_lines: List<Int> = if ray.divergence() > limit { [lines.size] } else { [] }
   for step in steps {
     match step {
       :gap(millimeters) => {
         lines.push("gap {millimeters} mm")
-        height += slope * (F64(millimeters) / 1000)
+        ray.travel(F64(millimeters) / 1000)
       }
       :converge(millimeters) | :diverge(millimeters) => {
         focal_length = millimeters * if step is :converge(_) { 1 } else { -1 }
         lines.push("lens {focal_length} mm")
-        slope -= height / (F64(focal_length) / 1000)
-        if slope.power().sqrt() > steepest_slope { steep_lines.push(lines.size) }
+        ray.bend(F64(focal_length) / 1000)
+        if ray.divergence() > limit { steep_lines.push(lines.size) }
       }
     }
   }
