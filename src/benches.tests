@@ -1,6 +1,8 @@
 // Benches for tests to use or generate, and the way from one to its stretches and planes.
 import ./bench as bench_file { Bench }
 import ./finding { Site }
+import ./layout { Element, FocalLength, Layout }
+import ./length { Length, PositiveLength }
 import ./rays { Ray }
 import ./refusal { Refusal }
 import ./stretch { Stretch }
@@ -62,4 +64,32 @@ pub fn pairs_trace(waist_at: Centimeters, pairs: Pairs) -> Trace? {
 test "six strong lenses can widen the beam until it's refused" {
   expect pairs_trace(0, [(1, 7), (1, 58), (1, 58), (1, 58), (1, 58), (1, 58)]) is not none
   expect pairs_trace(0, [(1, 8), (1, 58), (1, 58), (1, 58), (1, 58), (1, 58)]) is none
+}
+
+// A bench whose lengths are any that a file can give. Each pair is a lens and then a gap.
+pub data Extreme {
+  wavelength: PositiveLength,
+  waist: PositiveLength,
+  waist_at: Length,
+  pairs: List<(FocalLength, Length)>,
+}
+
+// It has the modes of `base`. Returns none if it's too long, or if its beam grows too wide.
+pub fn Extreme.traced(self, base: Bench) -> (Bench, Trace)? {
+  var elements = List<Element>()
+  for (focal_length, gap) in @pairs {
+    elements.push(Element { line: 1, part: :lens(focal_length) })
+    elements.push(Element { line: 1, part: :gap(max(gap, -gap)) })
+  }
+
+  bench = Bench {
+    ..base,
+    wavelength: @wavelength,
+    waist: @waist,
+    waist_at: each(0, @waist_at),
+    layout: Layout(elements, []) catch Refusal { problem: :bench_too_long, .. } { return none },
+  }
+
+  trace = Trace(bench) catch Refusal { problem: :beam_too_wide, .. } { return none }
+  (bench, trace)
 }

@@ -1,7 +1,6 @@
 import ./bench as bench_file
-import ./benches { gaussian }
-import ./layout { Element, FocalLength, Layout }
-import ./length { Length, PositiveLength }
+import ./benches { Extreme, gaussian }
+import ./length { PositiveLength }
 import ./rays { Ray, Step }
 
 fn bench_of(elements: Str) -> Bench { gaussian("waist 1 mm\n{elements}") }
@@ -36,28 +35,8 @@ test "the widest waist isn't too wide" (wavelength: PositiveLength) {
   expect Trace(Bench { ..bench_of(""), wavelength, waist: longest }).stops.is_empty()
 }
 
-test "on any bench the numbers stay finite, and the Gouy phase never goes back" (
-  wavelength: PositiveLength,
-  waist: PositiveLength,
-  waist_at: Length,
-  pairs: List<(FocalLength, Length)>,
-) {
-  var elements = List<Element>()
-  for (focal_length, gap) in pairs {
-    elements.push(Element { line: 1, part: :lens(focal_length) })
-    elements.push(Element { line: 1, part: :gap(max(gap, -gap)) })
-  }
-
-  path = Trace(Bench {
-    ..bench_of(""),
-    wavelength,
-    waist,
-    waist_at: each(0, waist_at),
-    layout: Layout(elements, []),
-  }) catch Refusal { problem: :bench_too_long | :beam_too_wide, .. } {
-    return
-  }
-
+test "on any bench the numbers stay finite, and the Gouy phase never goes back" (extreme: Extreme) {
+  (_, path) = extreme.traced(bench_of("")) else return
   var gouy = 0.0
   for stop in path.stops {
     expect stop.beam.radius() > 0 and stop.beam.radius().is_finite()
