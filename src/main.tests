@@ -44,9 +44,7 @@ pub fn saved_image(name: Str) -> Image {
 
 // The top label of a cross-section's intensity bar, as it's written there.
 pub fn top_label(folder: Str, number: Int) -> Text {
-  image = saved_image("{folder}/plane-{number}.ppm")
-  [_, bar, phase_plot, _] = image.frames() else panic("there are two plots, each with a bar")
-  image.text(bar.right() + 6, phase_plot.left - 100, bar.top)
+  saved_image("{folder}/plane-{number}.ppm").cross_section().top_label
 }
 
 pub fn intensity_tops(folder: Str) -> List<F64> {

@@ -152,7 +152,11 @@ pub fn Image.bottom_axis(self, plot: Area) -> Axis {
 }
 
 // A color bar. Its rows, and its ticks, run from the top down.
-pub type Bar { pub readonly colors: List<Pixel>, pub readonly ticks: List<Tick> }
+pub type Bar {
+  pub readonly frame: Area,
+  pub readonly colors: List<Pixel>,
+  pub readonly ticks: List<Tick>,
+}
 
 pub fn Image.bar(self, frame: Area) -> Bar {
   var ticks = List<Tick>()
@@ -164,7 +168,8 @@ pub fn Image.bar(self, frame: Area) -> Bar {
 
   // Both ends have to be labelled, or the scale wouldn't state its top.
   expect ticks[0].at == 0 and ticks[ticks.size - 1].at == frame.height - 1
-  Bar { colors: List.filled_by(frame.height, row => @get(frame.left, frame.top + row)), ticks }
+  colors = List.filled_by(frame.height, row => @get(frame.left, frame.top + row))
+  Bar { frame, colors, ticks }
 }
 
 pub fn Bar.top(self) -> F64 { @ticks[0].value }
@@ -208,4 +213,24 @@ pub fn Bar.dimmed_value(self, pixel: Pixel) -> (F64, F64) {
   }) else panic("a bar has rows")
 
   (Axis(@ticks).value(row), seen.sum() / light(@colors[row]).sum())
+}
+
+// One plot of a cross-section.
+pub data Plot { area: Area, across: Axis, up: Axis, bar: Bar }
+
+// `top_label` is the text at the top of the intensity's bar.
+pub data CrossSection { intensity: Plot, phase: Plot, top_label: Text }
+
+fn Image.plot(self, area: Area, bar_frame: Area) -> Plot {
+  Plot { area, across: @bottom_axis(area), up: @left_axis(area), bar: @bar(bar_frame) }
+}
+
+pub fn Image.cross_section(self) -> CrossSection {
+  [intensity, intensity_bar, phase, phase_bar] =
+    @frames() else panic("there are two plots, each with a bar")
+  CrossSection {
+    intensity: @plot(intensity, intensity_bar),
+    phase: @plot(phase, phase_bar),
+    top_label: @text(intensity_bar.right() + 6, phase.left - 100, intensity_bar.top),
+  }
 }

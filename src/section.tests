@@ -1,9 +1,15 @@
 import ./bench
+import ./benches { gaussian }
 import ./picture { Pixel }
-import ./reading { Image }
+import ./reading { Image, Plot }
 import ./tracing { Trace }
 
 const middle = side / 2
+
+fn input_pattern(lines: Str) -> Pattern {
+  setup = gaussian(lines)
+  Pattern(setup.mix, Trace(setup).input)
+}
 
 fn pattern_at_end(text: Str) -> Pattern {
   setup = bench.parse("waist 1 mm\nmode 0 0 weight 1 phase 0 deg\n{text}")
@@ -42,23 +48,6 @@ test "the phase plot shows a quarter turn between two modes as opposite hues" {
   expect behind.blue > 200 and behind.green < 50
 }
 
-test "a Gaussian that's read by the picture's own axes and bar has its true width and peak" {
-  waist = each(3e-9, 0.02, 1.0, 7e8)  // In millimeters.
-  setup = bench.parse("waist {waist} mm\nmode 0 0 weight 1 phase 0 deg")
-  image = Image(draw(Pattern(setup.mix, Trace(setup).input), "").picture)
-  [plot, bar_frame, _, _] = image.frames() else panic("there are two plots, each with a bar")
-  (across, up, bar) = (image.bottom_axis(plot), image.left_axis(plot), image.bar(bar_frame))
-
-  peak = 2 / (pi * waist * waist)
-  expect bar.top().is_near(peak, peak / 1000)
-  for y in plot.top..plot.bottom() by 24 {
-    for x in plot.left..plot.right() by 24 {
-      expected = peak * (-2 * (across.value(x).hypot(up.value(y)) / waist).powi(2)).exp()
-      expect bar.value(image.get(x, y)).is_near(expected, peak / 100)
-    }
-  }
-}
-
 test "each plot says what it shows, and in what units" {
   image = Image(draw(pattern_at_end(""), "plane 7").picture)
   expect image.title() == "plane 7"
@@ -72,33 +61,30 @@ test "each plot says what it shows, and in what units" {
 }
 
 test "the brightest pixel isn't over the top that the bar states" {
-  setup = bench.parse("waist 0.79778 mm\nmode 0 0 weight 1 phase 0 deg")  // The peak is 1.00026.
-  image = Image(draw(Pattern(setup.mix, Trace(setup).input), "").picture)
-  expect image.bar(image.frames()[1]).top() >= 2 / (pi * 0.79778 * 0.79778)
+  image = Image(draw(input_pattern("waist 0.79778 mm"), "").picture)  // The peak is 1.00026.
+  expect image.cross_section().intensity.bar.top() >= 2 / (pi * 0.79778 * 0.79778)
 }
 
 test "the x axis of a tight focus has labels that can be told apart" {
-  setup = bench.parse("wavelength 266 nm\nwaist 0.28 um\nmode 0 0 weight 1 phase 0 deg")
-  image = Image(draw(Pattern(setup.mix, Trace(setup).input), "").picture)
+  image = Image(draw(input_pattern("wavelength 266 nm\nwaist 0.28 um"), "").picture)
   labels = image.text(0, intensity_plot.right(), intensity_plot.bottom() + 17)
   expect labels.words().all(word => word.to_float() is not none)
 }
 
-test "a Gaussian reads true by its own axes and bar, whether it's under the scale or over it" {
-  waist = each(3e-9, 1.0, 7e8)  // In millimeters.
+test "a Gaussian reads true by its own axes and bar, with no scale, under one or over one" {
+  waist = each(3e-9, 0.02, 1.0, 7e8)  // In millimeters.
   peak = 2 / (pi * waist * waist)
-  scale = peak * each(0.01, 0.5, 0.998, 1.002, 3.0)
-  setup = bench.parse("waist {waist} mm\nmode 0 0 weight 1 phase 0 deg")
-  drawn = draw(Pattern(setup.mix, Trace(setup).input), "", scale)
+  shares: List<F64?> = [none, 0.01, 0.5, 0.998, 1.002, 3]
+  scale = each(shares).map(share => Scale(peak * share))
+  drawn = draw(input_pattern("waist {waist} mm"), "", scale)
   image = Image(drawn.picture)
-  [plot, bar_frame, _, _] = image.frames() else panic("there are two plots, each with a bar")
-  (across, up, bar) = (image.bottom_axis(plot), image.left_axis(plot), image.bar(bar_frame))
+  Plot { area, across, up, bar } = image.cross_section().intensity
 
-  top = if scale > peak { scale } else { peak }
-  expect top <= bar.top() < top + top / 999
+  top = max(peak, scale else 0)
+  expect top <= bar.top() < top + top / 1000
   expect drawn.top.is_near(top, top * 1e-12)
-  for y in plot.top..plot.bottom() by 24 {
-    for x in plot.left..plot.right() by 24 {
+  for y in area.top..area.bottom() by 24 {
+    for x in area.left..area.right() by 24 {
       expected = peak * (-2 * (across.value(x).hypot(up.value(y)) / waist).powi(2)).exp()
       expect bar.value(image.get(x, y)).is_near(expected, top / 100)
     }

@@ -5,7 +5,7 @@ import ../bench
 import ../diffraction { Complex, position, samples, spacing }
 import ../length { Meters }
 import ../main { focus, is_whole_ppm, saved_image, telephoto, with_bench }
-import ../reading { Image }
+import ../reading { Image, Plot }
 
 // The planes are out of order. One is where a lens stands, and one is at each end of the bench.
 const relay = """
@@ -106,15 +106,14 @@ test "each saved cross-section reads as the intensity that diffraction gives the
     expect z == length.in_millimeters(snapshot.at)
     expect image.title() == "plane {snapshot.number}, z = {z} mm, w = {w} mm, Gouy phase {gouy} deg"
 
-    [plot, bar_frame, _, _] = image.frames() else panic("there are two plots, each with a bar")
-    (across, up, bar) = (image.bottom_axis(plot), image.left_axis(plot), image.bar(bar_frame))
+    Plot { area, across, up, bar } = image.cross_section().intensity
     peak = snapshot.peak()
     expect bar.top().is_near(peak, peak / 200)
 
     // A point may be half a pixel from the middle of its pixel. What's off the plot has to be dark.
     for (x, y, field) in snapshot.points() {
       (column, row) = (across.pixel(x), up.pixel(y))
-      is_shown = plot.left <= column < plot.right() and plot.top <= row < plot.bottom()
+      is_shown = area.left <= column < area.right() and area.top <= row < area.bottom()
       seen = if is_shown { bar.value(image.get(column, row)) } else { 0 }
       expect seen.is_near(field.power(), peak / 40)
     }
@@ -124,8 +123,7 @@ test "each saved cross-section reads as the intensity that diffraction gives the
 test "each saved cross-section reads as the phase that diffraction gives there" with scenarios {
   for snapshot in relay_snapshots() {
     image = snapshot.section
-    [_, _, plot, bar_frame] = image.frames() else panic("there are two plots, each with a bar")
-    (across, up, bar) = (image.bottom_axis(plot), image.left_axis(plot), image.bar(bar_frame))
+    Plot { across, up, bar, .. } = image.cross_section().phase
     expect bar.ticks.map(tick => tick.value) == [180, 90, 0, -90, -180]
 
     // The plot leaves out the curvature that the table states.
@@ -191,8 +189,7 @@ test "the sign of a phase says which way a spot swings" with scenarios {
   with_bench("waist 1 mm\n{modes}\ngap 1 m\nlens 1 m\ngap 1 m\nplane 2 m", () => {
     expect run_command("bench out").exit_code == 0
     image = saved_image("out/plane-1.ppm")
-    [plot, bar_frame, _, _] = image.frames() else panic("there are two plots, each with a bar")
-    (across, up, bar) = (image.bottom_axis(plot), image.left_axis(plot), image.bar(bar_frame))
+    Plot { across, up, bar, .. } = image.cross_section().intensity
     toward = bar.value(image.get(across.pixel(0.1 * side), up.pixel(0)))
     away = bar.value(image.get(across.pixel(-0.1 * side), up.pixel(0)))
     expect toward > 5 * away

@@ -7,6 +7,7 @@ import ../main {
   expect_tables, intensity_tops, saved_image, telephoto, tight_focus, top_label, with_bench,
 }
 import ../picture { Area }
+import ../reading { Plot }
 import ./warnings { warning_due }
 
 fn is_inside(area: Area, x: Int, y: Int) -> Bool {
@@ -42,14 +43,13 @@ test "two planes on one scale can be compared by their colors" with scenarios {
     expect run_command("bench out") == CommandResult { stdout: "{tables}\n" }
     for (number, center) in [(1, 2.546), (2, 1.273)] {
       image = saved_image("out/plane-{number}.ppm")
-      [plot, bar_frame, _, _] = image.frames() else panic("there are two plots, each with a bar")
-      (across, up, bar) = (image.bottom_axis(plot), image.left_axis(plot), image.bar(bar_frame))
+      Plot { area, across, up, bar } = image.cross_section().intensity
       expect bar.ticks.map(tick => tick.value) == [4, 3, 2, 1, 0]
       expect bar.value(image.get(across.pixel(0), up.pixel(0))).is_near(center, 0.01)
 
       // Each is still zoomed to its own beam, so the edge of the plot is as many radii out.
       radius = (2 / (pi * center)).sqrt()
-      expect (across.value(plot.right()) / radius).is_near(hermite.reach(0) / 2.0.sqrt(), 0.02)
+      expect (across.value(area.right()) / radius).is_near(hermite.reach(0) / 2.0.sqrt(), 0.02)
     }
   })
 }
@@ -142,18 +142,18 @@ test "a scale changes nothing but the intensity plots' colors, their bars' label
 
     for name in ["plane-1.ppm", "plane-2.ppm"] {
       (plain, scaled) = (saved_image("plain/{name}"), saved_image("scaled/{name}"))
-      [plot, bar, _, _] = plain.frames() else panic("there are two plots, each with a bar")
+      Plot { area, bar, .. } = plain.cross_section().intensity
       labels = Area {
-        left: bar.right() + 10,
-        top: bar.top - 7,
+        left: bar.frame.right() + 10,
+        top: bar.frame.top - 7,
         width: font.width("9.877e+29"),
-        height: bar.height + 14,
+        height: bar.frame.height + 14,
       }
 
       expect scaled.frames() == plain.frames()
       for y in 0..plain.height {
         for x in 0..plain.width {
-          if is_inside(plot, x, y) or is_inside(labels, x, y) { continue }
+          if is_inside(area, x, y) or is_inside(labels, x, y) { continue }
           expect scaled.get(x, y) == plain.get(x, y)
         }
       }
