@@ -1,4 +1,5 @@
 // Finds the pictures of planes that a bench doesn't have.
+import ./picture_name
 
 // Returns those names, in order of number.
 pub fn among(names: [Text], plane_count: Int) -> List<Text> {
@@ -7,14 +8,7 @@ pub fn among(names: [Text], plane_count: Int) -> List<Text> {
 }
 
 fn is_leftover(name: Str, plane_count: Int) -> Bool {
-  digits = plane_digits(name) else return false
+  digits = picture_name.plane_digits(name) else return false
   number = digits.to_int() else return true  // It's too large for an Int.
   number > plane_count
-}
-
-// The number in a name that the program gives to a plane's picture.
-fn plane_digits(name: Str) -> Str? {
-  digits = try (try name.strip_prefix("plane-")).strip_suffix(".ppm")
-  [first, ..] = digits.bytes else return none
-  if first != '0' and digits.bytes.all(byte => byte.is_digit()) { digits } else { none }
 }

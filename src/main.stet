@@ -11,6 +11,7 @@ import ./overexposure { Overexposure }
 import ./paraxial
 import ./pattern { Pattern }
 import ./picture { Picture }
+import ./picture_name
 import ./refusal
 import ./report
 import ./section { Section }
@@ -140,7 +141,7 @@ fn print_warnings(setup: Bench, path: Trace, tops: [Intensity], folder: Path) {
 }
 
 fn brightness_warning(line: Int, over: Overexposure) -> Text {
-  pictures = over.numbers.map(number => "plane-{number}.ppm").join(", ")
+  pictures = over.numbers.map(picture_name.of_plane).join(", ")
   "beam-modes: line {line}: warning: brighter than the scale, "
     + "up to {chart.top_label(over.highest)} W/mm2: {pictures}"
 }
@@ -172,7 +173,7 @@ fn run(options: Options) {
   planes = finding.sites(setup.layout.planes, stretches)
 
   io.make_folders(options.folder.path())
-  save(side_view.draw(setup, path, planes), "side.ppm", options)
+  save(side_view.draw(setup, path, planes), picture_name.side_view, options)
   var tops = List<Intensity>()
   for index, plane in planes {
     invariant every done in 0..index { save(name: "plane-{done + 1}.ppm") returned _ }
@@ -180,7 +181,7 @@ fn run(options: Options) {
     beam = path.beam_at(plane.at)
     title = report.plane_title(index + 1, plane.at, beam)
     drawn = section.draw(Pattern(setup.mix, beam), title, setup.scale?.top)
-    save(drawn.picture, "plane-{index + 1}.ppm", options)
+    save(drawn.picture, picture_name.of_plane(index + 1), options)
     tops.push(drawn.top)
   }
 
