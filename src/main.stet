@@ -3,12 +3,8 @@ import cli
 import io
 import system
 import ./bench { Bench }
-import ./chart
 import ./exposure { Intensity }
 import ./finding { Site }
-import ./leftovers
-import ./overexposure { Overexposure }
-import ./paraxial
 import ./pattern { Pattern }
 import ./picture { Picture }
 import ./picture_name
@@ -18,6 +14,7 @@ import ./section { Section }
 import ./side_view
 import ./stretch
 import ./tracing { Trace }
+import ./warning { Warning }
 
 // Traces a mix of laser modes through the gaps and lenses in a bench file, saves pictures of it,
 // and prints its widths, phases and waists.
@@ -113,37 +110,21 @@ fn save(picture: Picture, name: Str, options: Options) {
 // `tops` has where each cross-section's intensity plot ends.
 fn print_warnings(setup: Bench, path: Trace, tops: [Intensity], folder: Path) {
   // A plot that goes past the scale never passes in silence, whatever the folder holds.
-  claim if setup.scale is some(scale) and overexposure.among(tops, scale.top) is some(over) {
-    last io.print_error(text) returned _ and text == brightness_warning(scale.line, over)
+  claim if setup.scale is some(scale) and warning.overexposure(tops, scale.top) is some(over) {
+    last io.print_error(text) returned _
+      and text == "beam-modes: {Warning.too_bright(scale.line, over).message()}"
   }
 
   // Nothing is printed without one of the three causes.
   claim before io.print_error(_) {
-    paraxial.first_steep_line(setup, path) is not none
-      or (last leftovers.among returned found and not found.is_empty())
+    warning.first_steep_line(setup, path) is not none
+      or (last warning.leftovers returned found and not found.is_empty())
       or (setup.scale is some(scale) and any top in tops { top > scale.top })
-  }
-
-  if paraxial.first_steep_line(setup, path) is some(line) {
-    io.print_error("beam-modes: line {line}: warning: the beam is too steep for paraxial optics")
   }
 
   // The pictures are saved by now, so a folder that can't be listed doesn't fail the run.
   names = io.list_names(folder) catch _ { [] }
-  old_pictures = leftovers.among(names, setup.layout.planes.size)
-  if not old_pictures.is_empty() {
-    io.print_error("beam-modes: warning: not from this bench: {old_pictures.join(", ")}")
-  }
-
-  if setup.scale is some(scale) and overexposure.among(tops, scale.top) is some(over) {
-    io.print_error(brightness_warning(scale.line, over))
-  }
-}
-
-fn brightness_warning(line: Int, over: Overexposure) -> Text {
-  pictures = over.numbers.map(picture_name.of_plane).join(", ")
-  "beam-modes: line {line}: warning: brighter than the scale, "
-    + "up to {chart.top_label(over.highest)} W/mm2: {pictures}"
+  for due in warning.due(setup, path, tops, names) { io.print_error("beam-modes: {due.message()}") }
 }
 
 fn run(options: Options) {

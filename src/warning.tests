@@ -39,3 +39,16 @@ test "a lens is named even if the beam never reaches the waist that it makes" {
 }
 
 expect steep_line("waist 5 mm\nmode 0 0 weight 1 phase 0 deg\nlens 25.1 mm\ngap 1 m") is none
+
+expect overexposure([], 2) is none
+expect overexposure([2, 2], 2) is none
+
+test "a top that's the least bit over the scale is over it" {
+  over = Intensity(2.0.nextafter(3))
+  expect overexposure([2, over], 2) == Overexposure { numbers: [2], highest: over }
+}
+
+test "the planes are in order of number, whichever is the brightest" {
+  expect overexposure([2, 3, 2, 2, 2, 2, 2, 2, 9, 5], 2)
+    == Overexposure { numbers: [2, 9, 10], highest: 9 }
+}
