@@ -3,22 +3,24 @@ import decimal { Unbounded, Written }
 import math { tau }
 import ./exposure { Scale }
 import ./layout { Element, FocalLength, Layout, Plane, Target }
-import ./length { Length, PositiveLength, Ruler }
+import ./length { Length, LengthError, PositiveLength, Ruler }
 import ./mix { Mix, Mode, Order, Weight }
-import ./refusal { Keyword, Missing, Problem, Refusal }
+import ./refusal { Form, Keyword, Missing, Problem, Refusal }
 
 const helium_neon: PositiveLength = 0.000_000_632_8
 const least_scale = Unbounded.read("1e-30") else panic("it's a number")
 const greatest_scale = Unbounded.read("1e30") else panic("it's a number")
+
+// The input beam's waist, and the line that sets it. `at` is where it would be, were no lens in the
+// beam's way.
+pub data WaistLine { line: Int, radius: PositiveLength, at: Length }
 
 // The top of the cross-sections' intensity plots, and the line that sets it.
 pub data ScaleLine { line: Int, top: Scale }
 
 pub data Bench {
   wavelength: PositiveLength,
-  waist: PositiveLength,
-  waist_at: Length,  // Where the input beam would have its waist, were no lens in its way.
-  waist_line: Int,
+  waist: WaistLine,
   mix: Mix,
   layout: Layout,
   scale: ScaleLine?,
@@ -27,9 +29,7 @@ pub data Bench {
 // What the lines so far have said.
 type Draft {
   wavelength: PositiveLength? = none,
-  waist: PositiveLength? = none,
-  waist_at: Length = 0,
-  waist_line: Int? = none,
+  waist: WaistLine? = none,
   modes: Map<(Order, Order), Mode> = Map(),
   elements: List<Element> = [],
   planes: List<Plane> = [],
@@ -48,10 +48,10 @@ pub fn parse(text: Str) -> Bench {
   }
 
   layout = Layout(draft.elements, draft.planes)
-  (some(waist), some(waist_line)) = (draft.waist, draft.waist_line) else fail Missing.waist
+  waist = draft.waist else fail Missing.waist
   mix = Mix.of(draft.modes.values()) else fail Missing.light
   wavelength = draft.wavelength else helium_neon
-  Bench { wavelength, waist, waist_at: draft.waist_at, waist_line, mix, layout, scale: draft.scale }
+  Bench { wavelength, waist, mix, layout, scale: draft.scale }
 }
 
 // A bare carriage return ends a line too, or a comment would run on over the next one.
@@ -61,64 +61,67 @@ fn lines_of(text: Str) -> List<Str> {
 
 fn Draft.add(edit self, line: Int, first_word: Str, arguments: [Str]) {
   keyword = Keyword.from_name(first_word) else fail Problem.unknown_keyword
+  if @is_repeat(keyword) { fail Problem.repeated(keyword) }
   match keyword {
-    :wavelength => set_once(edit @wavelength, keyword, arguments)
-    :waist => {
-      @set_waist(arguments) catch :malformed(_) {
-        fail if arguments.has("at") { Problem.malformed_waist_at } else { :malformed(keyword) }
-      }
-
-      @waist_line = line
-    }
+    :wavelength => @wavelength = positive(keyword, read_length(:wavelength, arguments, length.read))
+    :waist => @waist = read_waist(line, arguments)
     :mode => {
       mode = read_mode(arguments)
       if @modes.has((mode.m, mode.n)) { fail Problem.repeated(keyword) }
       @modes[(mode.m, mode.n)] = mode
     }
-    :gap => @elements.push(Element { line, part: :gap(read_gap(edit @ruler, arguments)) })
+    :gap => {
+      gap = read_length(:gap, arguments, (number, unit) => @ruler.read_gap(number, unit))
+      @elements.push(Element { line, part: :gap(gap) })
+    }
     :lens => {
-      focal_length =
-        FocalLength.of(read_length(keyword, arguments)) else fail Problem.zero_focal_length
+      written = read_length(:lens, arguments, length.read)
+      focal_length = FocalLength.of(written) else fail Problem.zero_focal_length
       @elements.push(Element { line, part: :lens(focal_length) })
     }
     :plane => @planes.push(Plane { line, target: read_target(arguments) })
-    :scale => {
-      if @scale is not none { fail Problem.repeated(keyword) }
-      @scale = ScaleLine { line, top: read_scale(arguments) else fail Problem.bad_scale }
-    }
+    :scale => @scale = ScaleLine { line, top: read_scale(arguments) else fail Problem.bad_scale }
   }
 }
 
-fn Draft.set_waist(edit self, arguments: [Str]) {
-  if arguments is [_, _, "at", ..] {
-    set_once(edit @waist, :waist, arguments[..2])
-    @waist_at = read_place(:waist, arguments[3..])
-  } else {
-    set_once(edit @waist, :waist, arguments)
+// Whether a bench may have only one line of this kind, and already has it.
+fn Draft.is_repeat(self, keyword: Keyword) -> Bool {
+  match keyword {
+    :wavelength => @wavelength is not none
+    :waist => @waist is not none
+    :scale => @scale is not none
+    :mode | :gap | :lens | :plane => false
   }
 }
 
-fn set_once(edit setting: PositiveLength?, keyword: Keyword, arguments: [Str]) {
-  if setting is not none { fail Problem.repeated(keyword) }
-  value = PositiveLength.of(read_length(keyword, arguments)) else fail Problem.not_positive(keyword)
-  setting = value
+// The words have to be a number and its unit. `read` decides how the length is rounded.
+fn read_length(form: Form, words: [Str], read: fn(Str, Str) -> Length fails LengthError) -> Length {
+  [number, unit] = words else fail Problem.malformed(form)
+  read(number, unit) catch e { fail Problem.bad_length(e) }
 }
 
-fn read_length(keyword: Keyword, arguments: [Str]) -> Length {
-  [number, unit] = arguments else fail Problem.malformed(keyword)
-  length.read(number, unit) catch e { fail Problem.bad_length(e) }
+fn positive(keyword: Keyword, written: Length) -> PositiveLength {
+  PositiveLength.of(written) else fail Problem.not_positive(keyword)
 }
 
-fn read_place(keyword: Keyword, arguments: [Str]) -> Length {
-  [number, unit] = arguments else fail Problem.malformed(keyword)
-  length.read_place(number, unit) catch e { fail Problem.bad_length(e) }
+fn read_waist(line: Int, arguments: [Str]) -> WaistLine {
+  // A line with an `at` anywhere was meant to have a place, even if the word isn't where it
+  // belongs.
+  form = if arguments.has("at") { Form.waist_at } else { Form.waist }
+  has_place = arguments is [_, _, "at", ..]
+  radius_words = if has_place { arguments[..2] } else { arguments }
+  WaistLine {
+    line,
+    radius: positive(:waist, read_length(form, radius_words, length.read)),
+    at: if has_place { read_length(form, arguments[3..], length.read_place) } else { 0 },
+  }
 }
 
 fn read_target(arguments: [Str]) -> Target {
   match arguments {
     ["waist", ..] => :waist(read_waist_number(arguments[1..]) else fail Problem.bad_waist_number)
     ["gouy", ..] => :gouy(read_gouy(arguments[1..]) else fail Problem.bad_phase)
-    else => :place(read_place(:plane, arguments))
+    else => :place(read_length(:plane, arguments, length.read_place))
   }
 }
 
@@ -165,11 +168,6 @@ fn read_scale(arguments: [Str]) -> Scale? {
   written = try Unbounded.read(number)
   if written.compare(least_scale) < 0 or written.compare(greatest_scale) > 0 { return none }
   scale
-}
-
-fn read_gap(edit ruler: Ruler, arguments: [Str]) -> Length {
-  [number, unit] = arguments else fail Problem.malformed(:gap)
-  ruler.read_gap(number, unit) catch e { fail Problem.bad_length(e) }
 }
 
 fn read_mode(arguments: [Str]) -> Mode {

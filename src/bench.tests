@@ -18,7 +18,7 @@ fn Plane.place(self) -> Length {
 
 test "elements keep their order and their line numbers" {
   bench = parse(each(Text(relay), relay.replace("\n", "\r\n")))
-  expect bench.waist == 0.0005 and bench.wavelength == helium_neon
+  expect bench.waist.radius == 0.0005 and bench.wavelength == helium_neon
   expect bench.layout.planes == [Plane { line: 4, target: :place(0.25) }]
   expect bench.layout.elements == [
     Element { line: 5, part: :gap(0.1) },
@@ -260,9 +260,10 @@ test "a wavelength, a waist and a focal length are rounded away from zero" (tiny
   written = "{tiny.in_hairs()}e-47 m"
   bench =
     parse("wavelength {written}\nwaist {written}\nlens -{written}\nmode 0 0 weight 1 phase 0 deg")
-  expect i128(bench.waist.units) == (tiny.in_hairs() - 1) / hairs_per_picometer + 1
-  expect bench.wavelength == bench.waist
-  expect bench.layout.elements[0].part is :lens(focal_length) and focal_length == -bench.waist
+  expect i128(bench.waist.radius.units) == (tiny.in_hairs() - 1) / hairs_per_picometer + 1
+  expect bench.wavelength == bench.waist.radius
+  expect bench.layout.elements[0].part is :lens(focal_length)
+    and focal_length == -bench.waist.radius
 }
 
 test "the waist's place may be anywhere, and is 0 if it's left out" {
@@ -275,18 +276,18 @@ test "the waist's place may be anywhere, and is 0 if it's left out" {
   ]
   (place, expected) = each(cases)
   bench = parse("waist 0.3 mm {place}\nmode 0 0 weight 1 phase 0 deg")
-  expect bench.waist == 0.0003 and bench.waist_at == expected
+  expect bench.waist.radius == 0.0003 and bench.waist.at == expected
 }
 
 test "a waist with a bad place is refused by its line" {
   cases: List<(Str, Problem)> = [
-    ("1 mm at", :malformed_waist_at),
-    ("1 mm at 5", :malformed_waist_at),
-    ("1mm at 5 mm", :malformed_waist_at),
+    ("1 mm at", :malformed(:waist_at)),
+    ("1 mm at 5", :malformed(:waist_at)),
+    ("1mm at 5 mm", :malformed(:waist_at)),
     ("1 at", :bad_length(:unknown_unit)),
     ("0 mm at 5mm", :not_positive(:waist)),
     ("1 mm on 5 mm", :malformed(:waist)),
-    ("1 mm at 5 mm at 6 mm", :malformed_waist_at),
+    ("1 mm at 5 mm at 6 mm", :malformed(:waist_at)),
     ("1 mm at five mm", :bad_length(:not_a_number)),
     ("1 mm at -2e6 m", :bad_length(:too_long)),
     ("0 mm at 5 mm", :not_positive(:waist)),

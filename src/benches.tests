@@ -1,5 +1,5 @@
 // Benches for tests to use or generate, and the way from one to its stretches and planes.
-import ./bench as bench_file { Bench }
+import ./bench as bench_file { Bench, WaistLine }
 import ./finding { Site }
 import ./layout { Element, FocalLength, Layout }
 import ./length { Length, PositiveLength }
@@ -85,8 +85,7 @@ pub fn Extreme.traced(self, base: Bench) -> (Bench, Trace)? {
   bench = Bench {
     ..base,
     wavelength: @wavelength,
-    waist: @waist,
-    waist_at: each(0, @waist_at),
+    waist: WaistLine { ..base.waist, radius: @waist, at: each(0, @waist_at) },
     layout: Layout(elements, []) catch Refusal { problem: :bench_too_long, .. } { return none },
   }
 

@@ -25,7 +25,7 @@ pub fn position(index: Int) -> F64 { F64(index - samples / 2) * spacing }
 // The textbook's Hermite-Gaussian of order 0 to 3 at the bench's start, with a power of 1. It has
 // no phase there but that of its wavefront.
 fn input_profile(order: Int, bench: Bench) -> List<Complex> {
-  (waist, wavelength, z) = (F64(bench.waist), F64(bench.wavelength), -F64(bench.waist_at))
+  (waist, wavelength, z) = (F64(bench.waist.radius), F64(bench.wavelength), -F64(bench.waist.at))
   rayleigh_range = pi * waist * waist / wavelength
   radius = waist * (z / rayleigh_range).hypot(1)
   curvature = z / (z * z + rayleigh_range.powi(2))

@@ -7,8 +7,7 @@ pub data Refusal { line: Int, problem: Problem }
 
 pub type Problem =
   | unknown_keyword
-  | malformed(Keyword)
-  | malformed_waist_at
+  | malformed(Form)
   | bad_length(LengthError)
   | not_positive(Keyword)
   | repeated(Keyword)
@@ -28,14 +27,17 @@ pub type Problem =
   | gouy_not_reached(at_end: F64)
 
 // The word that begins a line.
-pub table Keyword | example: Str {
-  wavelength      | "wavelength 632.8 nm"
-  waist           | "waist 0.5 mm"
-  mode            | "mode 1 0 weight 0.5 phase 90 deg"
-  gap             | "gap 200 mm"
-  lens            | "lens 100 mm"
-  plane           | "plane 150 mm"
-  scale           | "scale 4 W/mm2"
+pub type Keyword = wavelength | waist | mode | gap | lens | plane | scale
+
+// The shape that a line's words should have had.
+pub table Form | example: Str {
+  wavelength   | "wavelength 632.8 nm"
+  waist        | "waist 0.5 mm"
+  waist_at     | "waist 0.5 mm at 250 mm"
+  mode         | "mode 1 0 weight 0.5 phase 90 deg"
+  gap          | "gap 200 mm"
+  lens         | "lens 100 mm"
+  plane        | "plane 150 mm"
 }
 
 // Something that the file has to have, so there's no line to blame.
@@ -49,8 +51,7 @@ pub fn Refusal.message(self) -> Text { "line {@line}: {@problem.message()}" }
 fn Problem.message(self) -> Text {
   match self {
     :unknown_keyword => "a line begins with one of: {Keyword.all.map(word => word.name).join(", ")}"
-    :malformed(keyword) => "expected a line such as `{keyword.example}`"
-    :malformed_waist_at => "expected a line such as `waist 0.5 mm at 250 mm`"
+    :malformed(form) => "expected a line such as `{form.example}`"
     :bad_length(:not_a_number) => "the length isn't a number"
     :bad_length(:unknown_unit) => "a length's unit is nm, um, mm, cm or m"
     :bad_length(:too_long) => "a length can't be more than 1,000 km"

@@ -56,7 +56,7 @@ pub fn along(bench: Bench, path: Trace) -> List<Stretch> {
   claim result.map(stretch => stretch.end) == lens_places(path.stops) + [bench.layout.length]
 
   var beam = PreciseBeam {
-    past_waist: in_picometers(-bench.waist_at),
+    past_waist: in_picometers(-bench.waist.at),
     rayleigh_range: Precise(path.input.rayleigh_range).times(picometers_per_meter),
     gouy: Precise(0),
   }

@@ -44,19 +44,19 @@ pub fn Trace.new(bench: Bench) -> Trace {
   // order.
   claim if succeeds {
     identical(result.input, Beam {
-      ..Beam.at_waist(F64(bench.wavelength), F64(bench.waist)),
-      past_waist: F64(-bench.waist_at),
+      ..Beam.at_waist(F64(bench.wavelength), F64(bench.waist.radius)),
+      past_waist: F64(-bench.waist.at),
     })
       and result.stops.map(stop => stop.part) == bench.layout.elements.map(element => element.part)
       and result.stops.map(stop => stop.line) == bench.layout.elements.map(element => element.line)
   }
 
-  at_waist = Beam.at_waist(F64(bench.wavelength), F64(bench.waist))
-  input = Beam { ..at_waist, past_waist: F64(-bench.waist_at) }
+  at_waist = Beam.at_waist(F64(bench.wavelength), F64(bench.waist.radius))
+  input = Beam { ..at_waist, past_waist: F64(-bench.waist.at) }
 
   // The waist itself is never too wide, though rounding can put its radius a hair over.
-  if bench.waist_at != 0 and input.radius() > F64(longest) {
-    fail Refusal { line: bench.waist_line, problem: :beam_too_wide }
+  if bench.waist.at != 0 and input.radius() > F64(longest) {
+    fail Refusal { line: bench.waist.line, problem: :beam_too_wide }
   }
 
   var stops = List<Stop>(), beam = input, at: Meters = 0

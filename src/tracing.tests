@@ -32,7 +32,7 @@ test "a beam that arrives too wide is refused by the waist's line" {
 }
 
 test "the widest waist isn't too wide" (wavelength: PositiveLength) {
-  expect Trace(Bench { ..bench_of(""), wavelength, waist: longest }).stops.is_empty()
+  expect Trace(Bench { ..gaussian("waist {longest} m"), wavelength }).stops.is_empty()
 }
 
 test "on any bench the numbers stay finite, and the Gouy phase never goes back" (extreme: Extreme) {

@@ -48,7 +48,7 @@ pub fn due(bench: Bench, path: Trace, tops: [Intensity], names: [Text]) -> List<
 const max_steepness = 0.2
 
 pub fn first_steep_line(bench: Bench, path: Trace) -> Int? {
-  if is_too_steep(path.input, bench.mix) { return bench.waist_line }
+  if is_too_steep(path.input, bench.mix) { return bench.waist.line }
   path.stops.first_where(stop => is_steep_lens(stop, bench.mix))?.line
 }
 
