@@ -146,17 +146,24 @@ fn is_negative(written: Written) -> Bool {
   written.is_negative and not digits.is_empty()
 }
 
+table AngleUnit | whole_turn: F64 {
+  deg           | 360
+  rad           | tau
+}
+
+fn AngleUnit.to_radians(self, angle: F64) -> F64 {
+  match self {
+    :deg => angle.to_radians()
+    :rad => angle
+  }
+}
+
 // It isn't wrapped. One that's too large or too small for a float still keeps its sign.
 fn read_gouy(arguments: [Str]) -> F64? {
-  [number, unit] = arguments else return none
+  [number, unit_name] = arguments else return none
+  unit = try AngleUnit.from_name(unit_name)
   written = try decimal.split(number)
-  size = (number.to_float() else F64.infinity()).abs()
-  radians = match unit {
-    "deg" => size.to_radians()
-    "rad" => size
-    else => return none
-  }
-
+  radians = unit.to_radians((number.to_float() else F64.infinity()).abs())
   if is_negative(written) { -max(radians, F64.smallest_normal()) } else { radians }
 }
 
@@ -188,11 +195,8 @@ fn read_weight(word: Str) -> Weight? {
 }
 
 // Drops whole turns, since a huge phase would swamp the Gouy phase that's added to it.
-fn read_phase(number: Str, unit: Str) -> F64? {
+fn read_phase(number: Str, unit_name: Str) -> F64? {
+  unit = try AngleUnit.from_name(unit_name)
   angle = try number.to_float()
-  match unit {
-    "deg" => angle.floor_mod(360).to_radians()
-    "rad" => angle.floor_mod(tau)
-    else => none
-  }
+  unit.to_radians(angle.floor_mod(unit.whole_turn))
 }
