@@ -16,7 +16,7 @@ fn reddened(level: Level) -> Pixel {
   Pixel { red: u8((level * 100).round().to_int_clamped(0, 100)), green: 0, blue: 0 }
 }
 
-test "a color bar runs from the bottom of its scale up to the top" {
+test "a color bar runs from the bottom of its range up to the top" {
   var picture = Picture(200, 100, background)
   plot = Area { left: 10, top: 20, width: 10, height: 51 }
   color_bar(edit picture, plot, reddened, level => level)

@@ -1,11 +1,11 @@
-// Puts a picture's intensities on a scale of their own.
+// Puts a picture's intensities in a range of their own, which runs from 0 to a top.
 
 pub type Intensity = F64 where 0 <= it <= F64.max_value()
 
-// The top that a bench file asks for, in watts per square millimeter.
+// The top that a bench's `scale` line asks for, in watts per square millimeter.
 pub type Scale = Intensity where 1e-30 <= it <= 1e30
 
-// A place on a scale, from its bottom to its top.
+// A place in a picture's range, from its bottom to its top.
 pub type Level = F64 where 0 <= it <= 1
 
 pub type Exposure { pub readonly intensities: List<Intensity>, pub readonly top: Intensity }
@@ -15,7 +15,7 @@ pub type Exposure { pub readonly intensities: List<Intensity>, pub readonly top:
 pub fn Exposure.new(take intensities: List<Intensity>, scale: Scale? = none) -> Exposure {
   claim identical(result.intensities, old intensities)
 
-  // The scale is as tall as was asked, and otherwise no taller than it has to be.
+  // The range is as tall as was asked, and otherwise no taller than it has to be.
   claim result.top >= (scale else 0)
   claim result.top == (scale else 0)
     or any intensity in result.intensities { intensity == result.top }
@@ -31,7 +31,7 @@ pub fn Exposure.new(take intensities: List<Intensity>, scale: Scale? = none) -> 
 pub fn Exposure.level(self, index: Size) -> Level {
   require index < @intensities.size
 
-  // Nothing is clipped, and yet no level is past the top of the scale.
+  // Nothing is clipped, and yet no level is past the top of the range.
   claim never panics
   claim result == if @top == 0 { 0 } else { @intensities[index] / @top }
 

@@ -5,8 +5,8 @@ fn weighted(weights: [Weight]) -> List<Mode> {
 }
 
 test "only the ratio of the weights matters" {
-  scale = each(1.0, 1e-300, 1e300)
-  mix = Mix.of(weighted([3 * scale, 0, 4 * scale])) else panic("that mix has light")
+  factor = each(1.0, 1e-300, 1e300)
+  mix = Mix.of(weighted([3 * factor, 0, 4 * factor])) else panic("that mix has light")
   for index, expected in [0.6, 0, 0.8] { expect mix.modes[index].weight.is_near(expected, 1e-15) }
 }
 

@@ -4,7 +4,7 @@ import shading { Rgb, black, cos, rgb, srgb, white }
 import ./exposure { Level }
 import ./picture { Pixel }
 
-// Each is brighter than the last. The top of the scale is white, so that no other color in a
+// Each is brighter than the last. The top of the range is white, so that no other color in a
 // picture, whether of a phase or of a label, can outshine it.
 const heat_stops: List<Rgb> = [
   black,

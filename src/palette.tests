@@ -3,7 +3,7 @@ fn luma(pixel: Pixel) -> Int {
   2126 * Int(pixel.red) + 7152 * Int(pixel.green) + 722 * Int(pixel.blue)
 }
 
-test "the scale runs from black to white, and is brighter at each step" {
+test "the range runs from black to white, and is brighter at each step" {
   expect heat(0) == Pixel { red: 0, green: 0, blue: 0 }
   expect heat(1) == Pixel { red: 255, green: 255, blue: 255 }
   for step in 0..100 {

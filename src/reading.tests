@@ -166,7 +166,7 @@ pub fn Image.bar(self, frame: Area) -> Bar {
     ticks.push(Tick { at: y - frame.top, value: label.number() })
   }
 
-  // Both ends have to be labelled, or the scale wouldn't state its top.
+  // Both ends have to be labelled, or the bar wouldn't state its top.
   expect ticks[0].at == 0 and ticks[ticks.size - 1].at == frame.height - 1
   colors = List.filled_by(frame.height, row => @get(frame.left, frame.top + row))
   Bar { frame, colors, ticks }
@@ -183,10 +183,10 @@ fn Bar.row_of(self, pixel: Pixel) -> Int {
   }) else panic("a bar has rows")
 }
 
-// What a color stands for on a linear scale.
+// What a color stands for on a linear bar.
 pub fn Bar.value(self, pixel: Pixel) -> F64 { Axis(@ticks).value(@row_of(pixel)) }
 
-// The labels just below and above a color, which is all that one can read off a curved scale. A
+// The labels just below and above a color, which is all that one can read off a curved bar. A
 // color that's within a few rows of a tick could be on either side of it.
 pub fn Bar.bounds(self, pixel: Pixel) -> (F64, F64) {
   row = @row_of(pixel)

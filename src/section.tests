@@ -23,7 +23,7 @@ fn pixel_at(picture: Picture, plot: Area, right: Int, up: Int) -> Pixel {
   picture.get(plot.left + middle + right, plot.top + middle - up)
 }
 
-test "the top of a Gaussian's scale is 2 / (pi w^2), on the axis" {
+test "the top of a Gaussian's range is 2 / (pi w^2), on the axis" {
   pattern = pattern_at_end("")
   expect expose(sample(pattern), pattern).top.is_near(2 / pi, 1e-12)
   expect pixel_at(draw(pattern, "").picture, intensity_plot, 0, 0) == palette.heat(1)

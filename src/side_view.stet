@@ -37,7 +37,7 @@ fn middle_of(column: Int, bench_length: Meters) -> Meters {
   bench_length.mul_div(2 * column + 1, 2 * columns, :down) else panic("it's less than the length")
 }
 
-// Both plots share a scale. Each column has its rows from the side, and then its rows from above.
+// Both plots share a range. Each column has its rows from the side, and then its rows from above.
 fn expose(bench: Bench, path: Trace) -> Exposure {
   projector = Projector(Pattern(bench.mix, path.input).highest_order)
   pixel_height = 2 * half_height(bench, path) / F64(rows)
@@ -51,27 +51,27 @@ fn expose(bench: Bench, path: Trace) -> Exposure {
   Exposure(intensities.join([]))
 }
 
-// A focus can be a hundred times as bright as the rest of the beam, so the scale is logarithmic,
-// apart from its dim end, which runs straight down to zero.
-type LogScale { gain: F64 }
+// A focus can be a hundred times as bright as the rest of the beam, so the colors follow a
+// logarithmic curve, apart from its dim end, which runs straight down to zero.
+type LogCurve { gain: F64 }
 
 // Chooses the gain so that the beam shows well where it's dimmest.
-fn LogScale.new(exposure: Exposure) -> LogScale {
+fn LogCurve.new(exposure: Exposure) -> LogCurve {
   var dimmest_peak: F64 = exposure.top
   for column in exposure.intensities.chunks(rows) {
     dimmest_peak = min(dimmest_peak, column.max_by(value => value) else panic("a plot has rows"))
   }
 
-  LogScale { gain: 5 * exposure.top / dimmest_peak }
+  LogCurve { gain: 5 * exposure.top / dimmest_peak }
 }
 
-fn LogScale.lift(self, level: Level) -> Level {
+fn LogCurve.lift(self, level: Level) -> Level {
   // The logarithm of a level just under 1 may round to a hair more than that of 1 itself.
   min((@gain * level).log1p() / @gain.log1p(), 1)
 }
 
 // Undoes `lift`.
-fn LogScale.lower(self, lifted: Level) -> F64 { (lifted * @gain.log1p()).expm1() / @gain }
+fn LogCurve.lower(self, lifted: Level) -> F64 { (lifted * @gain.log1p()).expm1() / @gain }
 
 fn millimeters(length: Meters) -> F64 { F64(length) * 1000 }
 
@@ -91,14 +91,14 @@ fn plane_marks(planes: [Site]) -> List<Mark> {
 
 pub fn draw(bench: Bench, path: Trace, planes: [Site]) -> Picture {
   exposure = expose(bench, path)
-  scale = LogScale(exposure)
+  curve = LogCurve(exposure)
   var picture = Picture(from_above.right() + 170, from_above.bottom() + 64, chart.background)
   chart.label(edit picture, title, from_side.left, 16)
 
   across = Span.around_zero(half_height(bench, path) * 1000)
   for index, (plot, axis) in [(from_side, "y (mm)"), (from_above, "x (mm)")] {
     picture.paint(plot, (column, row) => {
-      palette.heat(scale.lift(exposure.level((2 * column + index) * rows + row)))
+      palette.heat(curve.lift(exposure.level((2 * column + index) * rows + row)))
     })
 
     chart.frame(edit picture, plot)
@@ -111,7 +111,7 @@ pub fn draw(bench: Bench, path: Trace, planes: [Site]) -> Picture {
     edit picture,
     both_plots,
     palette.heat,
-    level => scale.lower(level) * exposure.top,
+    level => curve.lower(level) * exposure.top,
   )
   marks.draw(edit picture, both_plots, along, :lens, lens_marks(path))
   marks.draw(edit picture, both_plots, along, :plane, plane_marks(planes))

@@ -34,7 +34,7 @@ test "a lobe crosses the axis at a focus, in the plot for its own direction" {
   }
 }
 
-test "a focus that's thinner than a pixel is the top of the scale, and no column is dark" {
+test "a focus that's thinner than a pixel is the top of the range, and no column is dark" {
   picture = picture_of("lens 5 mm\ngap 20 mm")
   expect brightness(picture, from_side, columns / 4, rows / 2) == 3 * 255
   for column in 0..columns {
@@ -73,10 +73,10 @@ test "lenses and planes are marked where they stand" {
   expect picture.get(from_side.left + 700, from_side.top) == marks.Kind.plane.ink
 }
 
-test "the color bar's labels undo the scale's curve" {
-  scale = LogScale { gain: each(5.0, 1300.0) }
+test "the color bar's labels undo the curve" {
+  curve = LogCurve { gain: each(5.0, 1300.0) }
   level: Level = each(0.0, 0.001, 0.4, 1.0)
-  expect scale.lower(scale.lift(level)).is_near(level, 1e-12)
+  expect curve.lower(curve.lift(level)).is_near(level, 1e-12)
 }
 
 // The textbook's radius of a beam that has a lens at its waist, with z in Rayleigh ranges and the
