@@ -24,7 +24,7 @@ pub fn Mode.name(self) -> Text { "HG{@m},{@n}" }
 pub type Mix {
   pub readonly modes: List<Mode>,
   // The highest m or n of the modes that were given any weight, even one that scaling rounds to 0.
-  pub readonly highest_order: Order,
+  pub readonly highest_given_order: Order,
 }
 
 // Returns none if the modes carry no light. No two of them may have the same orders.
@@ -35,6 +35,9 @@ pub fn Mix.of(modes: [Mode]) -> Mix? {
   norm = modes.sum(mode => (mode.weight / largest).powi(2)).sqrt()
   Mix {
     modes: modes.map(mode => Mode { ..mode, weight: mode.weight / largest / norm }),
-    highest_order: try modes.filter(mode => mode.weight > 0).map(mode => max(mode.m, mode.n)).max(),
+    highest_given_order: try modes
+      .filter(mode => mode.weight > 0)
+      .map(mode => max(mode.m, mode.n))
+      .max(),
   }
 }

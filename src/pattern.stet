@@ -32,7 +32,8 @@ type Term { m: Order, n: Order, amplitude: Amplitude }
 
 pub type Pattern {
   terms: List<Term>,
-  pub readonly highest_order: Order,
+  // The highest m or n of the terms. They leave out a mode whose weight the mix has rounded to 0.
+  pub readonly highest_drawn_order: Order,
   // The meters in one unit of the Hermite functions' argument.
   pub readonly unit: F64,
 }
@@ -51,19 +52,19 @@ pub fn Pattern.new(mix: Mix, beam: Beam) -> Pattern {
     mix.modes.filter(mode => mode.weight != 0).map(mode => term_of(mode, beam)),
   )
 
-  var terms = List<Term>(), highest_order: Order = 0
+  var terms = List<Term>(), highest_drawn_order: Order = 0
   for mode in mix.modes {
     if mode.weight == 0 { continue }
     amplitude = Amplitude.turned(mode.phase + mode.gouy(beam)) * mode.weight
     terms.push(Term { m: mode.m, n: mode.n, amplitude })
-    highest_order = max(highest_order, max(mode.m, mode.n))
+    highest_drawn_order = max(highest_drawn_order, max(mode.m, mode.n))
   }
 
-  Pattern { terms, highest_order, unit: beam.radius() / 2.0.sqrt() }
+  Pattern { terms, highest_drawn_order, unit: beam.radius() / 2.0.sqrt() }
 }
 
 // How far from the axis there's any light worth drawing, in meters.
-pub fn Pattern.reach(self) -> F64 { hermite.reach(@highest_order) * @unit }
+pub fn Pattern.reach(self) -> F64 { hermite.reach(@highest_drawn_order) * @unit }
 
 // The same pattern with x and y exchanged.
 pub fn Pattern.transposed(self) -> Pattern {
@@ -131,9 +132,9 @@ pub fn Spread.narrowest(self, beam: Beam) -> Narrowest {
 // The field along one line of constant y, as an amplitude for each Hermite function of x.
 pub type Line { amplitudes: List<Amplitude> }
 
-// `at_y` holds the Hermite functions at that y, up to the pattern's highest order.
+// `at_y` holds the Hermite functions at that y, up to the pattern's highest drawn order.
 pub fn Pattern.line(self, at_y: [F64]) -> Line {
-  var amplitudes = List.filled(@highest_order + 1, dark)
+  var amplitudes = List.filled(@highest_drawn_order + 1, dark)
   for term in @terms { amplitudes[term.m] += term.amplitude * at_y[term.n] }
   Line { amplitudes }
 }

@@ -15,10 +15,10 @@ fn expect_diffracted_field(setup: bench.Bench) {
   expected = diffraction.output_field(setup)
   for row in 0..samples by 7 {
     y = position(row)
-    line = pattern.line(hermite.values(pattern.highest_order, y / pattern.unit))
+    line = pattern.line(hermite.values(pattern.highest_drawn_order, y / pattern.unit))
     for column in 0..samples by 7 {
       x = position(column)
-      field = line.field(hermite.values(pattern.highest_order, x / pattern.unit))
+      field = line.field(hermite.values(pattern.highest_drawn_order, x / pattern.unit))
       model = diffraction.flattened(expected[row][column], x, y, beam.wavelength, radius)
       expect field.re.is_near(model.re * pattern.unit, 1e-6)
       expect field.im.is_near(model.im * pattern.unit, 1e-6)

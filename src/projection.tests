@@ -5,7 +5,7 @@ import ./tracing { Trace }
 test "a column is the Huygens-Fresnel integral's light, added up along x" {
   setup = bench.parse("{diffraction.mix_text}\n{each(diffraction.layouts)}")
   pattern = Pattern(setup.mix, Trace(setup).beam_at(setup.layout.length))
-  column = Projector(pattern.highest_order).column(pattern, samples, spacing)
+  column = Projector(pattern.highest_drawn_order).column(pattern, samples, spacing)
   expected = diffraction.output_field(setup)
     .reversed()
     .map(row => row.sum(value => value.power()) * spacing / 1000)
@@ -20,6 +20,6 @@ test "a column holds all of the light, however thin the beam is" {
   orders = each("0 0", "0 1", "1 0", "3 100")
   setup = bench.parse("waist {waist}\nmode {orders} weight 1 phase 0 deg")
   pattern = Pattern(setup.mix, Trace(setup).input)
-  column = Projector(pattern.highest_order).column(pattern, 241, 1e-4)
+  column = Projector(pattern.highest_drawn_order).column(pattern, 241, 1e-4)
   expect column.sum(intensity => intensity * 0.1).is_near(1, 1e-4)
 }

@@ -19,7 +19,7 @@ pub fn tables(bench: Bench, path: Trace, stretches: [Stretch], planes: [Site]) -
 }
 
 pub fn plane_title(number: Int, at: Meters, beam: Beam) -> Text {
-  "plane {number}, z = {in_millimeters(at)} mm, w = {millimeters(beam.radius())} mm, "
+  "plane {number}, z = {in_millimeters(at)} mm, w = {rounded_millimeters(beam.radius())} mm, "
     + "Gouy phase {degrees(beam.gouy)} deg"
 }
 
@@ -50,11 +50,11 @@ fn Row.cells(self, mix: Mix) -> List<Text> {
   beam_cells: List<Text> = [
     @name,
     in_millimeters(@at),
-    millimeters(@beam.radius()),
-    millimeters(pattern.half_width()),
-    millimeters(pattern.transposed().half_width()),
+    rounded_millimeters(@beam.radius()),
+    rounded_millimeters(pattern.half_width()),
+    rounded_millimeters(pattern.transposed().half_width()),
     if not @is_flat and @beam.wavefront_radius() is some(radius) {
-      millimeters(radius)
+      rounded_millimeters(radius)
     } else {
       "flat"
     },
@@ -98,13 +98,13 @@ fn waist_table(input: Pattern, stretches: [Stretch]) -> Text {
       "waist {number}",
       if stretch.has(at) { "yes" } else { "no" },
       place(at),
-      millimeters(stretch.beam.moved_to_waist().radius()),
-      millimeters(stretch.beam.rayleigh_range),
+      rounded_millimeters(stretch.beam.moved_to_waist().radius()),
+      rounded_millimeters(stretch.beam.rayleigh_range),
     ]
     for spread in spreads {
       narrowest = spread.narrowest(stretch.beam)
       cells.push(place(stretch.place(narrowest.offset)))
-      cells.push(millimeters(narrowest.half_width))
+      cells.push(rounded_millimeters(narrowest.half_width))
     }
 
     lines.push(cells)
@@ -122,7 +122,8 @@ fn format_columns(lines: [List<Text>]) -> Text {
 
 fn place(at: Length?) -> Text { at.map(meters => in_millimeters(meters)) else "far" }
 
-fn millimeters(meters: F64) -> Text { printf.format_double(meters * 1000, 'g', 5) }
+// For a size that was worked out. A place on the bench is exact, and is shown by `in_millimeters`.
+fn rounded_millimeters(meters: F64) -> Text { printf.format_double(meters * 1000, 'g', 5) }
 
 fn degrees(radians: F64) -> Text { radians.to_degrees().to_fixed(2) }
 

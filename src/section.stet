@@ -15,10 +15,10 @@ const phase_plot = Area { ..intensity_plot, left: 870 }
 
 // The field at each pixel, in rows from the top. x runs to the right and y runs up.
 fn sample(pattern: Pattern) -> List<Amplitude> {
-  step = 2 * hermite.reach(pattern.highest_order) / F64(side)
+  step = 2 * hermite.reach(pattern.highest_drawn_order) / F64(side)
   columns = List.filled_by(
     side,
-    column => hermite.values(pattern.highest_order, F64(column - side / 2) * step),
+    column => hermite.values(pattern.highest_drawn_order, F64(column - side / 2) * step),
   )
   var fields = List<Amplitude>()
   for at_y in reverse columns {
@@ -72,9 +72,9 @@ pub fn draw(pattern: Pattern, title: Str, scale: Scale? = none) -> Section {
 }
 
 fn draw_axes(edit picture: Picture, plot: Area, pattern: Pattern, heading: Str) {
-  millimeters = Span.around_zero(pattern.reach() * 1000)
+  span = Span.around_zero(pattern.reach() * 1000)
   chart.frame(edit picture, plot)
   chart.label(edit picture, heading, plot.left + 12, plot.top - 30)
-  chart.left_axis(edit picture, plot, millimeters, "y (mm)")
-  chart.bottom_axis(edit picture, plot, millimeters, "x (mm)")
+  chart.left_axis(edit picture, plot, span, "y (mm)")
+  chart.bottom_axis(edit picture, plot, span, "x (mm)")
 }

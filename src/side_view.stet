@@ -39,7 +39,7 @@ fn middle_of(column: Int, bench_length: Meters) -> Meters {
 
 // Both plots share a range. Each column has its rows from the side, and then its rows from above.
 fn expose(bench: Bench, path: Trace) -> Exposure {
-  projector = Projector(Pattern(bench.mix, path.input).highest_order)
+  projector = Projector(Pattern(bench.mix, path.input).highest_drawn_order)
   pixel_height = 2 * half_height(bench, path) / F64(rows)
   var intensities = List.filled(columns, List<Intensity>())
   intensities.parallel_each((column, edit both) => {
@@ -73,18 +73,21 @@ fn LogCurve.lift(self, level: Level) -> Level {
 // Undoes `lift`.
 fn LogCurve.lower(self, lifted: Level) -> F64 { (lifted * @gain.log1p()).expm1() / @gain }
 
-fn millimeters(length: Meters) -> F64 { F64(length) * 1000 }
+fn float_millimeters(length: Meters) -> F64 { F64(length) * 1000 }
 
 fn lens_marks(path: Trace) -> List<Mark> {
   path.stops.filter_map(stop => {
     :lens(focal_length) = stop.part else return none
-    Mark { at: millimeters(stop.at), label: "f={chart.number(millimeters(focal_length))}" }
+    Mark {
+      at: float_millimeters(stop.at),
+      label: "f={chart.number(float_millimeters(focal_length))}",
+    }
   })
 }
 
 fn plane_marks(planes: [Site]) -> List<Mark> {
   List.filled_by(planes.size, index => Mark {
-    at: millimeters(planes[index].at),
+    at: float_millimeters(planes[index].at),
     label: "{index + 1}",
   })
 }
@@ -105,7 +108,7 @@ pub fn draw(bench: Bench, path: Trace, planes: [Site]) -> Picture {
     chart.left_axis(edit picture, plot, across, axis)
   }
 
-  along = Span { low: 0, high: millimeters(bench.layout.length) }
+  along = Span { low: 0, high: float_millimeters(bench.layout.length) }
   chart.bottom_axis(edit picture, from_above, along, "z (mm)", most_steps: 12)
   chart.color_bar(
     edit picture,

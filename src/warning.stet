@@ -58,7 +58,7 @@ fn is_steep_lens(stop: Stop, mix: Mix) -> Bool {
 
 // A mode of order k spreads sqrt(2k + 1) times as fast as the fundamental.
 fn is_too_steep(beam: Beam, mix: Mix) -> Bool {
-  beam.divergence() * F64(2 * mix.highest_order + 1).sqrt() > max_steepness
+  beam.divergence() * F64(2 * mix.highest_given_order + 1).sqrt() > max_steepness
 }
 
 // The names that are those of planes that the bench doesn't have, in order of number.
