@@ -55,9 +55,9 @@ fn is_too_wide(waist_at: Centimeters, pairs: Pairs) -> Bool {
 
 // Returns none for a bench whose beam grows too wide, which has to be refused.
 pub fn pairs_trace(waist_at: Centimeters, pairs: Pairs) -> Trace? {
-  setup = bench_file.parse(pairs_text(waist_at, pairs))
-  if not is_too_wide(waist_at, pairs) { return Trace(setup) }
-  expect Trace(setup) fails Refusal { problem: :beam_too_wide, .. }
+  bench = bench_file.parse(pairs_text(waist_at, pairs))
+  if not is_too_wide(waist_at, pairs) { return Trace(bench) }
+  expect Trace(bench) fails Refusal { problem: :beam_too_wide, .. }
   none
 }
 

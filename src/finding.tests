@@ -85,15 +85,15 @@ test "on any bench, a Gouy phase is found where the beam passes it, or else it n
   degrees: Degrees,
 ) {
   bench = bench_file.parse("plane gouy {degrees} deg\n{pairs_text(waist_at, pairs)}")
-  path = pairs_trace(waist_at, pairs) else return
+  trace = pairs_trace(waist_at, pairs) else return
   gouy = F64(degrees).to_radians()
   found = sites_of(bench) catch refusal {
     expect refusal is Refusal { line: 1, problem: :gouy_not_reached(_) }
-    expect path.beam_at(bench.layout.length).gouy < gouy
+    expect trace.beam_at(bench.layout.length).gouy < gouy
     return
   }
 
-  beam = path.beam_at(found[0].at)
+  beam = trace.beam_at(found[0].at)
   expect 0 <= found[0].at <= bench.layout.length
   expect beam.after_gap(-1e-9).gouy <= gouy <= beam.after_gap(1e-9).gouy
 }

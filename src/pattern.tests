@@ -1,18 +1,18 @@
 import math { pi }
-import ./bench
+import ./bench as bench_file { Bench }
 import ./diffraction { position, samples }
 import ./length
 import ./tracing { Trace }
 
 test "the field's size and phase are what the Huygens-Fresnel integral gives" {
-  expect_diffracted_field(bench.parse("{diffraction.mix_text}\n{each(diffraction.layouts)}"))
+  expect_diffracted_field(bench_file.parse("{diffraction.mix_text}\n{each(diffraction.layouts)}"))
 }
 
-fn expect_diffracted_field(setup: bench.Bench) {
-  beam = Trace(setup).beam_at(setup.layout.length)
+fn expect_diffracted_field(bench: Bench) {
+  beam = Trace(bench).beam_at(bench.layout.length)
   radius = beam.wavefront_radius() else panic("these benches don't end at a waist")
-  pattern = Pattern(setup.mix, beam)
-  expected = diffraction.output_field(setup)
+  pattern = Pattern(bench.mix, beam)
+  expected = diffraction.output_field(bench)
   for row in 0..samples by 7 {
     y = position(row)
     line = pattern.line(hermite.values(pattern.highest_drawn_order, y / pattern.unit))
@@ -27,16 +27,16 @@ fn expect_diffracted_field(setup: bench.Bench) {
 }
 
 test "the widths are those of the Huygens-Fresnel integral's light" {
-  setup = bench.parse("{diffraction.mix_text}\n{each(diffraction.layouts)}")
-  pattern = Pattern(setup.mix, Trace(setup).beam_at(setup.layout.length))
-  (by_x, by_y) = diffraction.projections(diffraction.output_field(setup))
+  bench = bench_file.parse("{diffraction.mix_text}\n{each(diffraction.layouts)}")
+  pattern = Pattern(bench.mix, Trace(bench).beam_at(bench.layout.length))
+  (by_x, by_y) = diffraction.projections(diffraction.output_field(bench))
   expect pattern.half_width().is_near(diffraction.half_width(by_x), 1e-10)
   expect pattern.transposed().half_width().is_near(diffraction.half_width(by_y), 1e-10)
 }
 
 test "a pure mode is sqrt(2m + 1) times as wide as the fundamental" (m: Order, n: Order) {
-  setup = bench.parse("waist 1 mm\nmode {m} {n} weight 1 phase 0 deg")
-  pattern = Pattern(setup.mix, Trace(setup).input)
+  bench = bench_file.parse("waist 1 mm\nmode {m} {n} weight 1 phase 0 deg")
+  pattern = Pattern(bench.mix, Trace(bench).input)
   expect pattern.half_width().is_near(F64(2 * m + 1).sqrt() * 1e-3, 1e-15)
 }
 
@@ -51,9 +51,9 @@ test "a Gaussian that's far off the axis stays one spot, and follows its ray" {
 
   // The ray is level until the lens, and then aims at its focus.
   (past_lens, height) = each((0, 1.0), (30, 0.7), (100, 0.0), (250, -1.5))
-  setup = bench.parse("{text}gap 40 mm\nlens 100 mm\ngap {past_lens} mm")
-  beam = Trace(setup).beam_at(setup.layout.length)
-  (pattern, radius) = (Pattern(setup.mix, beam), beam.radius())
+  bench = bench_file.parse("{text}gap 40 mm\nlens 100 mm\ngap {past_lens} mm")
+  beam = Trace(bench).beam_at(bench.layout.length)
+  (pattern, radius) = (Pattern(bench.mix, beam), beam.radius())
   expect pattern.half_width().is_near(radius, radius * 1e-6)
 
   line = pattern.line(hermite.values(100, 0))
@@ -66,15 +66,17 @@ test "a Gaussian that's far off the axis stays one spot, and follows its ray" {
 
 test "a mode with no weight changes nothing, not even the zoom" {
   text = "waist 1 mm\nmode 1 0 weight 1 phase 0 deg"
-  (without, with_dark) = (bench.parse(text), bench.parse("{text}\nmode 9 50 weight 0 phase 1 rad"))
+  (without, with_dark) =
+    (bench_file.parse(text), bench_file.parse("{text}\nmode 9 50 weight 0 phase 1 rad"))
   beam = Trace(without).input
   expect Pattern(with_dark.mix, beam) == Pattern(without.mix, beam)
 }
 
 test "a beam that arrives converging or spreading has its given phases at the start" {
   modes = diffraction.mix_text.replace("0.25 mm", "0.25 mm at {each(200, -100)} mm")
-  setup = bench.parse("{modes}\n{each("", "gap 300 mm", "gap 100 mm\nlens 150 mm\ngap 150 mm")}")
-  expect_diffracted_field(setup)
+  bench =
+    bench_file.parse("{modes}\n{each("", "gap 300 mm", "gap 100 mm\nlens 150 mm\ngap 150 mm")}")
+  expect_diffracted_field(bench)
 }
 
 // Few orders, so that modes are often one or two apart and interfere.
@@ -114,19 +116,19 @@ test "any mix is as narrow as is said, where it's said to be, and narrower nowhe
 }
 
 test "a pure mode is narrowest exactly at the waist" (m: Order, n: Order) {
-  mix = bench.parse("waist 1 mm\nmode {m} {n} weight 1 phase 40 deg").mix
+  mix = bench_file.parse("waist 1 mm\nmode {m} {n} weight 1 phase 40 deg").mix
   input = Beam.at_waist(1e-6, 1)
   beam = input.after_gap(3).after_lens(1e5)
   expect Spread(Pattern(mix, input)).narrowest(beam).offset == -beam.past_waist
 }
 
 test "the Huygens-Fresnel integral's light is narrowest where the mix is said to be" {
-  setup = bench.parse("{diffraction.mix_text}\ngap 100 mm\nlens 200 mm\ngap 400 mm")
-  path = Trace(setup)
-  narrowest = Spread(Pattern(setup.mix, path.input)).narrowest(path.beam_at(0.1))
+  bench = bench_file.parse("{diffraction.mix_text}\ngap 100 mm\nlens 200 mm\ngap 400 mm")
+  trace = Trace(bench)
+  narrowest = Spread(Pattern(bench.mix, trace.input)).narrowest(trace.beam_at(0.1))
   [before, there, after] = [-0.01, 0, 0.01].map(step => {
     at = length.read("{0.1 + narrowest.offset + step}", "m")
-    diffraction.half_width(diffraction.projections(diffraction.field_at(setup, at)).0)
+    diffraction.half_width(diffraction.projections(diffraction.field_at(bench, at)).0)
   }) else panic("there are three")
 
   expect there.is_near(narrowest.half_width, 1e-10)

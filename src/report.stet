@@ -13,9 +13,9 @@ import ./tracing { Trace }
 
 type Row { name: Text, at: Meters, beam: Beam, is_flat: Bool = false }
 
-pub fn tables(bench: Bench, path: Trace, stretches: [Stretch], planes: [Site]) -> Text {
-  waists = waist_table(Pattern(bench.mix, path.input), stretches)
-  "{mode_table(bench.mix)}\n{beam_table(bench, path, planes)}\n{waists}"
+pub fn tables(bench: Bench, trace: Trace, stretches: [Stretch], planes: [Site]) -> Text {
+  waists = waist_table(Pattern(bench.mix, trace.input), stretches)
+  "{mode_table(bench.mix)}\n{beam_table(bench, trace, planes)}\n{waists}"
 }
 
 pub fn plane_title(number: Int, at: Meters, beam: Beam) -> Text {
@@ -32,7 +32,7 @@ fn mode_table(mix: Mix) -> Text {
   format_columns(lines)
 }
 
-fn beam_table(bench: Bench, path: Trace, planes: [Site]) -> Text {
+fn beam_table(bench: Bench, trace: Trace, planes: [Site]) -> Text {
   var headings: List<Text> = ["", "z", "w", "Wx", "Wy", "R", "Gouy"]
   var units: List<Text> = ["", "mm", "mm", "mm", "mm", "mm", "deg"]
   for mode in bench.mix.modes {
@@ -41,7 +41,7 @@ fn beam_table(bench: Bench, path: Trace, planes: [Site]) -> Text {
   }
 
   var lines: List<List<Text>> = [headings, units]
-  for row in rows(path, planes) { lines.push(row.cells(bench.mix)) }
+  for row in rows(trace, planes) { lines.push(row.cells(bench.mix)) }
   format_columns(lines)
 }
 
@@ -63,14 +63,14 @@ fn Row.cells(self, mix: Mix) -> List<Text> {
   beam_cells + mix.modes.map(mode => degrees(mode.gouy(@beam)))
 }
 
-fn rows(path: Trace, planes: [Site]) -> List<Row> {
-  var rows: List<Row> = [Row { name: "input", at: 0, beam: path.input }]
-  for stop in path.stops {
+fn rows(trace: Trace, planes: [Site]) -> List<Row> {
+  var rows: List<Row> = [Row { name: "input", at: 0, beam: trace.input }]
+  for stop in trace.stops {
     rows.push(Row { name: describe(stop.part), at: stop.at, beam: stop.beam })
   }
 
   for index, plane in planes {
-    beam = path.beam_at(plane.at)
+    beam = trace.beam_at(plane.at)
     rows.push(Row { name: "plane {index + 1}", at: plane.at, beam, is_flat: plane.is_flat })
   }
 

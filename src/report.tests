@@ -9,9 +9,9 @@ import ./stretch as stretches
 test "any bench that can be traced has a row for each stretch, and every size is above 0" (
   extreme: Extreme,
 ) {
-  (bench, path) = extreme.traced(bench_file.parse(diffraction.mix_text)) else return
-  along = stretches.along(bench, path)
-  printed = waist_table(Pattern(bench.mix, path.input), along)
+  (bench, trace) = extreme.traced(bench_file.parse(diffraction.mix_text)) else return
+  along = stretches.along(bench, trace)
+  printed = waist_table(Pattern(bench.mix, trace.input), along)
   expect printed.lines().size == 2 + extreme.pairs.size + 1
   for row in printed.lines()[2..] {
     [_, _, _, _, w0, range, _, wx, _, wy] = row.words().list() else panic("a row has ten words")

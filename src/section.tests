@@ -1,4 +1,4 @@
-import ./bench
+import ./bench as bench_file
 import ./benches { gaussian }
 import ./picture { Pixel }
 import ./reading { Image, Plot }
@@ -7,13 +7,13 @@ import ./tracing { Trace }
 const middle = side / 2
 
 fn input_pattern(lines: Str) -> Pattern {
-  setup = gaussian(lines)
-  Pattern(setup.mix, Trace(setup).input)
+  bench = gaussian(lines)
+  Pattern(bench.mix, Trace(bench).input)
 }
 
 fn pattern_at_end(text: Str) -> Pattern {
-  setup = bench.parse("waist 1 mm\nmode 0 0 weight 1 phase 0 deg\n{text}")
-  Pattern(setup.mix, Trace(setup).beam_at(setup.layout.length))
+  bench = bench_file.parse("waist 1 mm\nmode 0 0 weight 1 phase 0 deg\n{text}")
+  Pattern(bench.mix, Trace(bench).beam_at(bench.layout.length))
 }
 
 fn picture_at_end(text: Str) -> Picture { draw(pattern_at_end(text), "").picture }

@@ -23,10 +23,10 @@ const from_above = Area { ..from_side, top: from_side.bottom() + 52 }
 const both_plots = Area { ..from_side, height: from_above.bottom() - from_side.top }
 
 // Half of a plot's height in meters, which is enough for the beam at its widest.
-fn half_height(bench: Bench, path: Trace) -> F64 {
+fn half_height(bench: Bench, trace: Trace) -> F64 {
   // In a gap, a beam is widest at one of the ends.
-  var widest = path.input
-  for stop in path.stops {
+  var widest = trace.input
+  for stop in trace.stops {
     if stop.beam.radius() > widest.radius() { widest = stop.beam }
   }
 
@@ -38,12 +38,12 @@ fn middle_of(column: Int, bench_length: Meters) -> Meters {
 }
 
 // Both plots share a range. Each column has its rows from the side, and then its rows from above.
-fn expose(bench: Bench, path: Trace) -> Exposure {
-  projector = Projector(Pattern(bench.mix, path.input).highest_drawn_order)
-  pixel_height = 2 * half_height(bench, path) / F64(rows)
+fn expose(bench: Bench, trace: Trace) -> Exposure {
+  projector = Projector(Pattern(bench.mix, trace.input).highest_drawn_order)
+  pixel_height = 2 * half_height(bench, trace) / F64(rows)
   var intensities = List.filled(columns, List<Intensity>())
   intensities.parallel_each((column, edit both) => {
-    pattern = Pattern(bench.mix, path.beam_at(middle_of(column, bench.layout.length)))
+    pattern = Pattern(bench.mix, trace.beam_at(middle_of(column, bench.layout.length)))
     both = projector.column(pattern, rows, pixel_height)
       + projector.column(pattern.transposed(), rows, pixel_height)
   })
@@ -75,8 +75,8 @@ fn LogCurve.lower(self, lifted: Level) -> F64 { (lifted * @gain.log1p()).expm1()
 
 fn float_millimeters(length: Meters) -> F64 { F64(length) * 1000 }
 
-fn lens_marks(path: Trace) -> List<Mark> {
-  path.stops.filter_map(stop => {
+fn lens_marks(trace: Trace) -> List<Mark> {
+  trace.stops.filter_map(stop => {
     :lens(focal_length) = stop.part else return none
     Mark {
       at: float_millimeters(stop.at),
@@ -92,13 +92,13 @@ fn plane_marks(planes: [Site]) -> List<Mark> {
   })
 }
 
-pub fn draw(bench: Bench, path: Trace, planes: [Site]) -> Picture {
-  exposure = expose(bench, path)
+pub fn draw(bench: Bench, trace: Trace, planes: [Site]) -> Picture {
+  exposure = expose(bench, trace)
   curve = LogCurve(exposure)
   var picture = Picture(from_above.right() + 170, from_above.bottom() + 64, chart.background)
   chart.label(edit picture, title, from_side.left, 16)
 
-  across = Span.around_zero(half_height(bench, path) * 1000)
+  across = Span.around_zero(half_height(bench, trace) * 1000)
   for index, (plot, axis) in [(from_side, "y (mm)"), (from_above, "x (mm)")] {
     picture.paint(plot, (column, row) => {
       palette.heat(curve.lift(exposure.level((2 * column + index) * rows + row)))
@@ -116,7 +116,7 @@ pub fn draw(bench: Bench, path: Trace, planes: [Site]) -> Picture {
     palette.heat,
     level => curve.lower(level) * exposure.top,
   )
-  marks.draw(edit picture, both_plots, along, :lens, lens_marks(path))
+  marks.draw(edit picture, both_plots, along, :lens, lens_marks(trace))
   marks.draw(edit picture, both_plots, along, :plane, plane_marks(planes))
   picture
 }

@@ -50,30 +50,30 @@ spec fn lens_places(stops: [Stop]) -> [Meters] {
   stops.filter(stop => stop.part is :lens(_)).map(stop => stop.at)
 }
 
-pub fn along(bench: Bench, path: Trace) -> List<Stretch> {
+pub fn along(bench: Bench, trace: Trace) -> List<Stretch> {
   // The stretches run from the bench's start to its end, and meet just where the lenses stand.
-  claim result.map(stretch => stretch.start) == [0] + lens_places(path.stops)
-  claim result.map(stretch => stretch.end) == lens_places(path.stops) + [bench.layout.length]
+  claim result.map(stretch => stretch.start) == [0] + lens_places(trace.stops)
+  claim result.map(stretch => stretch.end) == lens_places(trace.stops) + [bench.layout.length]
 
   var beam = PreciseBeam {
     past_waist: in_picometers(-bench.waist.at),
-    rayleigh_range: Precise(path.input.rayleigh_range).times(picometers_per_meter),
+    rayleigh_range: Precise(trace.input.rayleigh_range).times(picometers_per_meter),
     gouy: Precise(0),
   }
 
   var stretches = List<Stretch>(), start: Meters = 0
-  for index, stop in path.stops {
-    invariant stretches.map(stretch => stretch.end) == lens_places(path.stops[..index])
+  for index, stop in trace.stops {
+    invariant stretches.map(stretch => stretch.end) == lens_places(trace.stops[..index])
     invariant stretches.map(stretch => stretch.start) + [start]
-      == [0] + lens_places(path.stops[..index])
+      == [0] + lens_places(trace.stops[..index])
 
     :lens(focal_length) = stop.part else continue
-    stretches.push(beam.cross_stretch(path.input.wavelength, start, stop.at))
+    stretches.push(beam.cross_stretch(trace.input.wavelength, start, stop.at))
     beam.cross_lens(in_picometers(focal_length))
     start = stop.at
   }
 
-  stretches.push(beam.cross_stretch(path.input.wavelength, start, bench.layout.length))
+  stretches.push(beam.cross_stretch(trace.input.wavelength, start, bench.layout.length))
   stretches
 }
 

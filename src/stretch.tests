@@ -71,16 +71,16 @@ test "on any bench, each stretch has the beam that was traced through it" (
   pairs: Pairs,
 ) {
   bench = bench_file.parse(pairs_text(waist_at, pairs))
-  path = pairs_trace(waist_at, pairs) else return
+  trace = pairs_trace(waist_at, pairs) else return
   beams =
-    [path.input].list() + path.stops.filter(stop => stop.part is :lens(_)).map(stop => stop.beam)
-  stretches = along(bench, path)
+    [trace.input].list() + trace.stops.filter(stop => stop.part is :lens(_)).map(stop => stop.beam)
+  stretches = along(bench, trace)
   expect stretches.size == beams.size
   for index, stretch in stretches {
     (beam, traced) = (stretch.beam, beams[index])
     expect beam.past_waist.is_near(traced.past_waist, 1e-9 * (1 + traced.rayleigh_range))
     expect beam.rayleigh_range.is_near(traced.rayleigh_range, 1e-9 * traced.rayleigh_range)
     expect beam.gouy.is_near(traced.gouy, 1e-9)
-    expect stretch.end_gouy.is_near(path.beam_at(stretch.end).gouy, 1e-9)
+    expect stretch.end_gouy.is_near(trace.beam_at(stretch.end).gouy, 1e-9)
   }
 }

@@ -99,10 +99,10 @@ pub fn Trace.beam_at(self, at: Meters) -> Beam {
 }
 
 // The Gouy phase is the same on both sides of every lens on a bench.
-pub proof fn no_jump_at_a_lens(path: Trace, index: Size) {
-  require index < path.stops.size, path.stops[index].part is :lens(_)
+pub proof fn no_jump_at_a_lens(trace: Trace, index: Size) {
+  require index < trace.stops.size, trace.stops[index].part is :lens(_)
   claim identical(
-    path.stops[index].beam.gouy,
-    if index == 0 { path.input.gouy } else { path.stops[index - 1].beam.gouy },
+    trace.stops[index].beam.gouy,
+    if index == 0 { trace.input.gouy } else { trace.stops[index - 1].beam.gouy },
   )
 }

@@ -36,9 +36,9 @@ test "the widest waist isn't too wide" (wavelength: PositiveLength) {
 }
 
 test "on any bench the numbers stay finite, and the Gouy phase never goes back" (extreme: Extreme) {
-  (_, path) = extreme.traced(bench_of("")) else return
+  (_, trace) = extreme.traced(bench_of("")) else return
   var gouy = 0.0
-  for stop in path.stops {
+  for stop in trace.stops {
     expect stop.beam.radius() > 0 and stop.beam.radius().is_finite()
     expect stop.beam.gouy >= gouy and stop.beam.gouy.is_finite()
     gouy = stop.beam.gouy
@@ -74,9 +74,9 @@ test "at every centimeter of any bench, the beam is the one that ray optics give
     }
   }
 
-  path = Trace(bench_file.parse(text))
+  trace = Trace(bench_file.parse(text))
   for centimeters, ray in rays {
-    beam = path.beam_at(length.read("{centimeters}", "cm"))
+    beam = trace.beam_at(length.read("{centimeters}", "cm"))
     expect beam.radius().is_near(ray.radius(), 1e-6 * ray.radius())
     expect beam.gouy.is_near(ray.gouy, 1e-6)
 
@@ -86,8 +86,8 @@ test "at every centimeter of any bench, the beam is the one that ray optics give
 }
 
 test "a plane at a lens is after it, even if a script wrote the gaps with all of their digits" {
-  setup = bench_of("gap 33.33333333333333 mm\ngap 66.66666666666667 mm\nlens 100 mm\nplane 100 mm")
-  :place(at) = setup.layout.planes[0].target else panic("its place was typed")
-  beam = Trace(setup).beam_at(at)
+  bench = bench_of("gap 33.33333333333333 mm\ngap 66.66666666666667 mm\nlens 100 mm\nplane 100 mm")
+  :place(at) = bench.layout.planes[0].target else panic("its place was typed")
+  beam = Trace(bench).beam_at(at)
   expect beam.wavefront_radius() is some(radius) and radius.is_near(-0.1, 1e-4)
 }

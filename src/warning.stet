@@ -30,9 +30,9 @@ pub fn Warning.message(self) -> Text {
 
 // A run's warnings, in the order that they're printed. `tops` has where each plane's intensity plot
 // ends, and `names` has what's in the folder.
-pub fn due(bench: Bench, path: Trace, tops: [Intensity], names: [Text]) -> List<Warning> {
+pub fn due(bench: Bench, trace: Trace, tops: [Intensity], names: [Text]) -> List<Warning> {
   var warnings = List<Warning>()
-  if first_steep_line(bench, path) is some(line) { warnings.push(:too_steep(line)) }
+  if first_steep_line(bench, trace) is some(line) { warnings.push(:too_steep(line)) }
 
   old_pictures = leftovers(names, bench.layout.planes.size)
   if not old_pictures.is_empty() { warnings.push(:old_pictures(old_pictures)) }
@@ -47,9 +47,9 @@ pub fn due(bench: Bench, path: Trace, tops: [Intensity], names: [Text]) -> List<
 // In radians. All of the formulas assume paraxial optics, which doesn't hold for a steeper beam.
 const max_steepness = 0.2
 
-pub fn first_steep_line(bench: Bench, path: Trace) -> Int? {
-  if is_too_steep(path.input, bench.mix) { return bench.waist.line }
-  path.stops.first_where(stop => is_steep_lens(stop, bench.mix))?.line
+pub fn first_steep_line(bench: Bench, trace: Trace) -> Int? {
+  if is_too_steep(trace.input, bench.mix) { return bench.waist.line }
+  trace.stops.first_where(stop => is_steep_lens(stop, bench.mix))?.line
 }
 
 fn is_steep_lens(stop: Stop, mix: Mix) -> Bool {

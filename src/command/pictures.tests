@@ -1,7 +1,7 @@
 // The saved pictures, read back as a person would read them, and compared with diffraction.
 import crc
 import server/scenarios { CommandResult, read_file_bytes, run_command, write_file }
-import ../bench
+import ../bench as bench_file
 import ../diffraction { Complex, position, samples, spacing }
 import ../length { Meters }
 import ../main { focus, is_whole_ppm, saved_image, telephoto, with_bench }
@@ -48,7 +48,7 @@ fn relay_snapshots() -> List<Snapshot> {
         row: line.trim_prefix(name).words().map(word => Text(word)),
         section: saved_image("out/plane-{index + 1}.ppm"),
         side: saved_image("out/side.ppm"),
-        field: diffraction.field_at(bench.parse(text), at),
+        field: diffraction.field_at(bench_file.parse(text), at),
       })
     }
   })
