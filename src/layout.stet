@@ -32,6 +32,22 @@ spec fn is_outside(plane: Plane, end: Meters) -> Bool {
   plane.target is :place(at) and not (0 <= at <= end)
 }
 
+// A refusal tells of a problem that the bench really has. It names the first negative gap if
+// there's one, and if it's about a plane, it names the first that's outside.
+spec fn is_right_refusal(refusal: Refusal, elements: [Element], planes: [Plane]) -> Bool {
+  if elements.first_where(has_negative_gap) is some(first) {
+    refusal.problem is :negative_gap and refusal.line == first.line
+  } else {
+    match refusal.problem {
+      :bench_too_long => total_length(elements) > longest
+      :plane_outside(end) => end == total_length(elements)
+        and planes.first_where(plane => is_outside(plane, end)) is some(first)
+        and refusal.line == first.line
+      else => false
+    }
+  }
+}
+
 pub type Layout {
   pub readonly elements: List<Element>,
   pub readonly planes: List<Plane>,
@@ -51,33 +67,8 @@ pub fn Layout.new(elements: [Element], planes: [Plane]) -> Layout {
     result.elements == elements and identical(result.planes, planes)
   }
 
-  // A refusal names the first line that has that problem, and a negative gap comes before the rest.
-  claim if elements.first_where(has_negative_gap) is some(first) {
-    fails Refusal { line, problem: :negative_gap } and line == first.line
-  }
-
-  claim if fails Refusal { line, problem: :plane_outside(end) } {
-    end == total_length(elements)
-      and planes.first_where(plane => is_outside(plane, end)) is some(first)
-      and line == first.line
-  }
-
-  // It names a line that really has that problem.
-  claim if fails Refusal { line, problem: :negative_gap } {
-    any element in elements { element.line == line and has_negative_gap(element) }
-  }
-
-  claim if fails Refusal { line, problem: :plane_outside(_) } {
-    any plane in planes {
-      plane.line == line and is_outside(plane, total_length(elements))
-    }
-  }
-
-  // Unless the bench is too long, it's a negative gap or a plane outside it that's reported.
-  claim if fails Refusal { problem, .. } {
-    problem is :negative_gap | :plane_outside(_)
-      or (problem is :bench_too_long and total_length(elements) > longest)
-  }
+  // Any other is refused for the right reason.
+  claim if fails Refusal(refusal) { is_right_refusal(refusal, elements, planes) }
 
   if elements.first_where(element => element.length() < 0) is some(element) {
     fail Refusal { line: element.line, problem: :negative_gap }
