@@ -1,6 +1,6 @@
 // The command line, and the files that a run reads, replaces or can't save.
 import server/scenarios { CommandResult, read_file, read_file_bytes, run_command, write_file }
-import ../main { focus, is_whole_ppm, with_bench }
+import ../main { focus, is_whole_ppm, plain_beam, with_bench }
 
 test "a wrong command line exits with 2" with scenarios {
   with_bench(focus, () => {
@@ -30,6 +30,19 @@ test "the bench file isn't overwritten" with scenarios {
     write_file("plane-1.ppm", focus)
     expect run_command("plane-1.ppm .").exit_code == 2
     expect read_file("plane-1.ppm") == focus
+  })
+}
+
+test "the side view doesn't overwrite the bench file either" with scenarios {
+  text = "{plain_beam}\ngap 100 mm\n"
+  with_bench(text, () => {
+    write_file("side.ppm", text)
+    expect run_command("side.ppm .") == CommandResult {
+      exit_code: 2,
+      stderr: "beam-modes: a picture would overwrite the bench file\n",
+    }
+
+    expect read_file("side.ppm") == text
   })
 }
 

@@ -37,6 +37,27 @@ test "a bench that can't be traced, or lacks a line, is refused too" with scenar
   expect_refusal(text, message)
 }
 
+test "a beam that arrives too wide is refused by its waist's line" with scenarios {
+  expect_refusal(
+    "mode 0 0 weight 1 phase 0 deg\nwaist 1 nm at 10000 m\ngap 1 m\n",
+    "line 2: the beam's radius grows past 1,000 km here",
+  )
+}
+
+test "a second waist is refused as a repeat, even if it's mistyped too" with scenarios {
+  expect_refusal(
+    "waist 1 mm\nmode 0 0 weight 1 phase 0 deg\nwaist 2 mm at 50mm\n",
+    "line 3: this waist was already given",
+  )
+}
+
+test "CR CR LF is one line end in a refusal's line number" with scenarios {
+  expect_refusal(
+    "waist 1 mm\r\r\nmode 0 0 weight 1 phase 0 deg\ngap 100 mm\r\r\nplane gouy -1e-999 deg\n",
+    "line 4: a Gouy phase can't be negative",
+  )
+}
+
 test "the advice for a mistyped waist has a place just if the line does" with scenarios {
   mode = "mode 0 0 weight 1 phase 0 deg"
   expect_refusal(
@@ -137,4 +158,11 @@ test "every other refusal comes before a plane that can't be found" with scenari
     (Text("gap 1 m"), "there's no waist; add a line such as `waist 0.5 mm`"),
   )
   expect_refusal("plane waist 9\n{rest}", message)
+}
+
+test "a bench with no light is refused before a plane that can't be found" with scenarios {
+  expect_refusal(
+    "waist 1 mm\nmode 0 0 weight 0 phase 0 deg\ngap 100 mm\nplane waist 3\n",
+    "no mode has any weight; add a line such as `mode 0 0 weight 1 phase 0 deg`",
+  )
 }

@@ -28,6 +28,26 @@ test "the table has a row for the input, each element and each plane" with scena
   expect_tables(focus, focus_table)
 }
 
+test "a doughnut may be written with a µ, and with mixed line ends" with scenarios {
+  text = "waist 250 µm\r\n# a doughnut\rmode 1 0 weight 1 phase 0 deg\n"
+    + "mode 0 1 weight 1 phase 90 deg\r\nplane 0 cm"
+  expect_tables(text, """
+           power  phase
+               %    deg
+    HG1,0  50.00   0.00
+    HG0,1  50.00  90.00
+
+              z     w       Wx       Wy     R  Gouy  HG1,0  HG0,1
+             mm    mm       mm       mm    mm   deg    deg    deg
+    input     0  0.25  0.35355  0.35355  flat  0.00   0.00   0.00
+    plane 1   0  0.25  0.35355  0.35355  flat  0.00   0.00   0.00
+
+             reached   z    w0      zR  zx       Wx  zy       Wy
+                      mm    mm      mm  mm       mm  mm       mm
+    waist 0      yes   0  0.25  310.29   0  0.35355   0  0.35355
+    """)
+}
+
 test "Gouy phases are shown unwrapped, and a mode's is (m + n + 1) times the beam's"
     with scenarios {
   // Each of these goes from one focal plane to the other, which is a quarter turn.

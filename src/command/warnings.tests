@@ -90,6 +90,33 @@ test "a high order makes the input too steep, and the waist's line is named once
   expect_tables(text, table_text, warnings: "beam-modes: line 3: {too_steep}\n")
 }
 
+test "a mode that's too faint to widen the pattern still makes the beam too steep" with scenarios {
+  text = """
+    waist 10 um
+    mode 0 0 weight 1e300 phase 0 deg
+    mode 49 0 weight 1e-300 phase 0 deg
+    gap 1 mm
+    plane 1 mm
+    """
+  tables = """
+             power  phase
+                 %    deg
+    HG0,0   100.00   0.00
+    HG49,0    0.00   0.00
+
+               z         w        Wx        Wy       R   Gouy  HG0,0   HG49,0
+              mm        mm        mm        mm      mm    deg    deg      deg
+    input      0      0.01      0.01      0.01    flat   0.00   0.00     0.00
+    gap 1 mm   1  0.022488  0.022488  0.022488  1.2465  63.60  63.60  3179.87
+    plane 1    1  0.022488  0.022488  0.022488  1.2465  63.60  63.60  3179.87
+
+             reached   z    w0       zR  zx    Wx  zy    Wy
+                      mm    mm       mm  mm    mm  mm    mm
+    waist 0      yes   0  0.01  0.49646   0  0.01   0  0.01
+    """
+  expect_tables(text, tables, warnings: "beam-modes: line 1: {too_steep}\n")
+}
+
 // These ranges put the input and the lenses on both sides of the limit. Low orders draw quickly.
 type LowOrder = Int where 0 <= it <= 3
 type Micrometers = Int where 1 <= it <= 300
@@ -342,6 +369,44 @@ test "on any bench, a plot is named as brighter or ends at the scale, and the va
 }
 
 // All of the warnings together
+
+test "all three warnings come in their order, and the old picture is kept" with scenarios {
+  text = """
+    waist 5 mm
+    mode 0 0 weight 1 phase 0 deg
+    lens 10 mm
+    gap 20 mm
+    plane waist 1
+    scale 1 W/mm2
+    """
+  tables = """
+            power  phase
+                %    deg
+    HG0,0  100.00   0.00
+
+                 z           w          Wx          Wy     R    Gouy   HG0,0
+                mm          mm          mm          mm    mm     deg     deg
+    input        0           5           5           5  flat    0.00    0.00
+    lens 10 mm   0           5           5           5   -10    0.00    0.00
+    plane 1     10  0.00040285  0.00040285  0.00040285  flat   90.00   90.00
+    gap 20 mm   20           5           5           5    10  179.99  179.99
+
+             reached   z          w0          zR  zx          Wx  zy          Wy
+                      mm          mm          mm  mm          mm  mm          mm
+    waist 0      yes   0           5  1.2411e+05   0           5   0           5
+    waist 1      yes  10  0.00040285  0.00080571  10  0.00040285  10  0.00040285
+    """
+  with_bench(text, () => {
+    write_file("out/plane-2.ppm", "old")
+    expect run_command("bench out") == CommandResult {
+      stdout: "{tables}\n",
+      stderr: "beam-modes: line 3: {too_steep}\n{not_from_this_bench} plane-2.ppm\n"
+        + "beam-modes: line 6: {too_bright} 3.923e+06 W/mm2: plane-1.ppm\n",
+    }
+
+    expect read_file("out/plane-2.ppm") == "old"
+  })
+}
 
 test "the warning of brightness comes last, even if the folder can't be listed" with scenarios {
   is_listed = each(true, false)
