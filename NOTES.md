@@ -30,11 +30,11 @@
 - A mode, the waist, the wavelength or the scale that's given twice is an unreadable line. So are `plane waist -1`, `plane waist 1.5`, and a `scale` that's in another unit, or is out of range as written, with all of its digits.
 - A weight, a gap, a plane or a plane's Gouy phase that's negative as written is refused, however small. `-0` is 0.
 - A `waist` line that's refused with an example gets one with a place if it has the word `at` anywhere before its comment.
-- To keep the numbers in range, a length as written, a whole bench or a beam radius of more than 1,000 km is refused by line number. A beam that's already that wide at the input is refused by the `waist` line.
+- A beam whose radius is already over 1,000 km at the input is refused by the `waist` line.
 
 ### Tables
 - A plane that's where a lens stands shows the beam just after the lens.
-- A place that the program works out is rounded before judging what's reached or `far`, even for `waist 0`. It goes to the nearer end of its stretch if it's within a nanometer of one, on either side.
+- A place that the program works out is rounded before judging what's reached or `far`, even for `waist 0`. If it's within a nanometer of both ends of its stretch, it goes to the nearer.
 - Only `plane waist N` is given an R of `flat` for being at a waist. Any other plane shows the R that's at its z, which is huge if that's a fraction of a nanometer from a waist.
 - Gouy phases in the table aren't wrapped at 360°. Input phases are, after rounding, so they show from 0.00 to 359.99.
 

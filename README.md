@@ -1,33 +1,74 @@
 # Beam Mode Snapshots
 
-Shows what a mix of Hermite–Gaussian laser modes looks like after a row of gaps and thin lenses. Each mode keeps its own Gouy phase, so the pattern reshapes as it travels. The optics are paraxial, with no apertures or losses.
+This command shows what a mix of Hermite–Gaussian laser modes will look like after a row of gaps and thin lenses. It's for optics students and lab technicians who want to see the beam before they move anything on the bench.
+
+You describe the beam and the bench in a text file. The program saves a side view of the beam and a cross-section at each plane that you mark, and prints tables of widths, phases and waists. Each mode keeps its own Gouy phase, so the pattern reshapes as it travels.
+
+## Running it
+
+Build the program, and then give it a bench file and a folder for the pictures.
 
     stet build
     tmp/main examples/relay.bench tmp/pictures
 
-That saves these in the folder, and prints tables of widths, phases and waists.
-- `side.ppm` is the intensity along the bench, seen from the side (y) and from above (x), on one logarithmic scale. Lenses are blue lines, and marked planes are green dashes. A line is labeled with its lens's focal length, or as `2 lenses` and so on if it also stands for lenses that are too close after it to have lines of their own. A pixel is the mean over its height, at the middle of its column, so a focus that's smaller than a pixel looks dimmer than it is, or is missed. The table of waists lists every focus, and you can mark a plane there to see it.
-- `plane-1.ppm`, `plane-2.ppm` and so on are the cross-sections, in the file's order. Each has the intensity on a linear scale, and the phase beside it. Each is zoomed to fit its own beam, so compare sizes by the axes. The intensity runs up to that plane's own peak, unless the bench sets a `scale`.
+That bench file has three modes, three lenses and three marked planes.
 
-It exits with 1 if the bench is refused, and with 2 for a wrong command line or a file that can't be read or written.
+    # An off-center spot is focused, recollimated and focused again.
+    wavelength 1064 nm
+    waist 0.3 mm
 
-## Warnings
+    mode 0 0 weight 1   phase 0 deg
+    mode 1 0 weight 0.6 phase 0 deg
+    mode 0 2 weight 0.7 phase 90 deg
 
-A warning goes to standard error, and changes no table, picture or exit code. A run that's refused or fails prints its error alone.
+    gap 150 mm
+    lens 150 mm
+    gap 400 mm
+    lens 200 mm
+    gap 250 mm
+    lens -300 mm
+    gap 100 mm
 
-    beam-modes: line 3: warning: the beam is too steep for paraxial optics
+    plane 0 mm
+    plane 300 mm
+    plane 700 mm
 
-Don't trust the widths and pictures from that point of the bench on. The beam's steepness is λ / (π w0) × √(2k + 1), and the limit is 0.2. Here w0 is the waist that the beam has in that stretch, whether or not it reaches it, and k is the highest m or n among the modes that have any weight. The line is the `waist` line if the input is over the limit, and otherwise the first lens that takes the beam over it.
+The run prints these tables, and has no warning.
 
-    beam-modes: warning: not from this bench: plane-2.ppm, plane-3.ppm
+           power  phase
+               %    deg
+    HG0,0  54.05   0.00
+    HG1,0  19.46   0.00
+    HG0,2  26.49  90.00
 
-These are in the folder, and have the names of planes that this bench doesn't have. They're in order of number, and none is deleted. A name that the program never gives, such as `plane-02.ppm` or `plane-0.ppm`, is passed over. This warning comes second, and is left out if the folder can't be listed.
+                    z        w       Wx       Wy        R    Gouy   HG0,0   HG1,0   HG0,2
+                   mm       mm       mm       mm       mm     deg     deg     deg     deg
+    input           0      0.3  0.29523  0.43052     flat    0.00    0.00    0.00    0.00
+    plane 1         0      0.3  0.29523  0.43052     flat    0.00    0.00    0.00    0.00
+    gap 150 mm    150  0.34449  0.35637  0.36833   620.77   29.44   29.44   58.89   88.33
+    lens 150 mm   150  0.34449  0.35637  0.36833  -197.79   29.44   29.44   58.89   88.33
+    plane 2       300  0.16934  0.19959  0.24302     flat   90.00   90.00  180.00  270.00
+    gap 400 mm    550   0.5279  0.53099    0.869   278.68  161.29  161.29  322.58  483.87
+    lens 200 mm   550   0.5279  0.53099    0.869  -708.41  161.29  161.29  322.58  483.87
+    plane 3       700   0.4271  0.42121  0.64358  -734.53  174.31  174.31  348.62  522.93
+    gap 250 mm    800  0.37738  0.37239  0.50924  -939.09  186.44  186.44  372.88  559.32
+    lens -300 mm  800  0.37738  0.37239  0.50924   440.83  186.44  186.44  372.88  559.32
+    gap 100 mm    900  0.47161  0.47305  0.56756   466.38  197.41  197.41  394.82  592.23
 
-    beam-modes: line 3: warning: brighter than the scale, up to 392.3 W/mm2: plane-1.ppm, plane-2.ppm
+             reached           z       w0      zR          zx       Wx           zy       Wy
+                              mm       mm      mm          mm       mm           mm       mm
+    waist 0      yes           0      0.3  265.74           0  0.29523   138.092093  0.36783
+    waist 1      yes         300  0.16934   84.67         300  0.19959   256.000289  0.20763
+    waist 2       no  956.844876  0.34443  350.27  906.448951  0.35306  1017.252423  0.35009
+    waist 3       no  589.981543  0.27307  220.17  626.096548  0.28497   651.527396  0.47375
 
-These pictures' peaks are over the `scale` on that line, so each is drawn up to its own peak, and its colors can't be compared with the others'. They're in order of number. The value is the highest of their bars' top labels, and every plane fits if you type it in as the scale, unless it's over 1e30. This warning comes last.
+It also saves `side.ppm`, `plane-1.ppm`, `plane-2.ppm` and `plane-3.ppm` in `tmp/pictures`. The bright spot is to the right of the axis at plane 1, and has crossed to the left by plane 3.
+
+The program exits with 0 if it succeeds. It exits with 1 if it refuses the bench, and then it says why and saves nothing. It exits with 2 for a wrong command line, or a file that can't be read or written.
 
 ## The bench file
+
+This bench has every kind of line. A `#` begins a comment.
 
     wavelength 1064 nm                # optional, and 632.8 nm if it's left out
     waist 0.3 mm at 250 mm            # the 1/e² radius, and its place, which is 0 if it's left out
@@ -39,21 +80,27 @@ These pictures' peaks are over the `scale` on that line, so each is drawn up to 
     plane 300 mm                      # a cross-section, this far from the start
     plane waist 1                     # another, at the z of that row of the table of waists
     plane gouy 90 deg                 # another, where the beam's Gouy phase is this, in deg or rad
-    scale 40 W/mm2                    # optional: the top of the cross-sections' intensity plots
+    scale 50 W/mm2                    # optional: the top of the cross-sections' intensity plots
 
-Lengths are in `nm`, `um`, `mm`, `cm` or `m`, with a space before the unit. Focal lengths are rounded to a picometer.
+A bench needs a waist and at least one mode. Lengths are in `nm`, `um`, `mm`, `cm` or `m`, with a space before the unit. Weights are amplitudes, so weights of 2 and 1 share the power 4 to 1.
 
 The waist's place is where the input beam would have its waist, were no lens in its way. It may be negative or past the bench's end. The bench still starts at z = 0, where the modes have their given phases, and Gouy phases count from there.
 
-A plane that the program finds is numbered with the rest, in the file's order. `plane waist N` has an R of `flat`, unless the next lens stands there, when it shows the beam after the lens. It's refused if that waist doesn't exist or isn't reached. The phase in `plane gouy` counts from the input and isn't wrapped at 360°. It's refused if it's negative or isn't reached.
+Planes are numbered in the file's order, whether you type their places or the program finds them. `plane waist N` has an R of `flat`, unless the next lens stands there, when it shows the beam after the lens. It's refused if that waist doesn't exist or isn't reached. The phase in `plane gouy` counts from the input and isn't wrapped at 360°. It's refused if it's negative or isn't reached.
 
-A `scale` puts the cross-sections' intensities on one scale, for the usual 1 W beam, so that planes and runs can be compared by eye. It's from 1e-30 to 1e30, in `W/mm2` or `W/mm²`, and may be given once, on any line. It changes no table, side view or phase plot.
+A `scale` gives all of the cross-sections' intensity plots the same top, so that you can compare planes and runs by eye. It's in `W/mm2` or `W/mm²`, for a 1 W beam, and may be given once, on any line. It changes no table, side view or phase plot.
 
-**Nothing is clipped.** A plane that's brighter than the scale is drawn up to its own peak, and the run warns of it. If no picture is named as brighter, every intensity plot ends at the scale.
+## The pictures
+
+`side.ppm` shows the intensity along the bench, from the side (y) and from above (x), with one logarithmic color bar. Lenses are blue lines, and marked planes are green dashes. A blue line is labeled with its lens's focal length, or as `2 lenses` and so on if it also stands for lenses that are too close after it to have lines of their own.
+
+`plane-1.ppm`, `plane-2.ppm` and so on are the cross-sections. Each has the intensity on the left, with a linear color bar, and the phase on the right. Each is zoomed to fit its own beam, so compare sizes by the axes.
+
+A cross-section's intensity runs from 0 to the bench's `scale`, or to its own peak if there's no such line. Nothing is clipped: a plane that's brighter than the scale is drawn up to its own peak, and the run warns of it.
 
 ## The tables
 
-The first lists each mode's share of the power and its input phase. The second has a row for the input, the end of each element, and each plane.
+The first table lists each mode's share of the power and its input phase. The second has a row for the input, the end of each element, and each plane.
 
 | Column | Meaning |
 |-|-|
@@ -75,57 +122,61 @@ The third has a row for each stretch, which runs from the start or a lens to the
 
 Places count from the bench's start, and one that's more than 1,000 km from it is `far`. A place that the program works out is rounded to the nearest nanometer, or put at an end of its stretch if it's within a nanometer of one.
 
-## How it's checked
+## Warnings
 
-**Proved, and where each proof stops**
+There are three warnings, which come in the order below. They go to standard error, and change no table, picture or exit code. A run that's refused or fails prints no warning.
 
-The proofs start from the lengths, modes and line numbers that were read from the file, and stop short of the optics and the display. So reading the file, the formulas for gaps, lenses and fields, drawing the pictures, and the tables and messages that are printed are only tested.
+    beam-modes: line 3: warning: the beam is too steep for paraxial optics
 
-Refusals and files
-- A bench with a negative gap is refused by the line of the first one. On any other bench of up to 1,000 km, the first typed plane that's outside is refused by its line. That check refuses nothing else. Refusing a beam that grows too wide is only tested.
-- Nothing is drawn or saved until the bench has been read and traced, and its planes found, without a refusal.
-- A run that's refused or fails prints no warning. A run that succeeds warns only if it has found a steep beam, old pictures or a plane that's brighter than the scale. Finding the first two, and warning of them, are only tested.
-- A run that succeeds has saved the side view and a cross-section of every plane. Joining the folder and a picture's name into a path is only tested.
-- Every saved file is exactly its PPM header plus three bytes for each pixel of the width and height that it states. It's synced to the disk, and is only saved after a check that it isn't the bench file.
-- The only changes to the disk are making the folder and saving this bench's pictures, so nothing is deleted. A picture does replace a file of the same name.
+Don't trust the widths and pictures from that point of the bench on. The beam's steepness is λ / (π w0) × √(2k + 1), and the limit is 0.2. Here w0 is the waist that the beam has in that stretch, whether or not it reaches it, and k is the highest m or n among the modes that have any weight. The line is the `waist` line if the input is over the limit, and otherwise the first lens that takes the beam over it.
 
-The beam
-- The beam starts as far from its waist as the bench says, with no Gouy phase, and goes through every element once, in order. Its Gouy phase is the same on both sides of a lens. The waists and the found planes' places come from a second, more precise tracing, which is only tested.
-- Each cross-section is drawn and titled from the beam at its own plane, which has been through just the elements that end at or before it. That each column of the side view shows the beam at its own z is only tested.
-- A mode's Gouy phase is (m + n + 1) times the beam's. Every mode that has any weight is in the pattern once, with that phase added to its input phase. Scaling the weights to one watt is only tested.
+    beam-modes: warning: not from this bench: plane-2.ppm, plane-3.ppm
 
-Planes and waists
-- A typed plane stays where it was typed. A found plane gets the same picture as a typed one with the same number and z.
-- The stretches run from the bench's start to its end, and meet just where the lenses stand.
-- If a plane at a waist is accepted, then that waist exists and is reached, and the plane is at the place that was worked out for it. If a plane at a Gouy phase is accepted, then the phase isn't negative, and the plane is on the bench. That these places are right, and that no such plane is wrongly refused, are only tested.
-- Rounding takes a place to the nearer end of its stretch if that's within a nanometer, and otherwise to the nearest nanometer. So it never takes a place out of its stretch. That every worked-out place gets this rounding is only tested.
+These files are in the folder, and have the names of planes that this bench doesn't have. They're listed in order of number, and none is deleted. A name that the program never gives, such as `plane-02.ppm` or `plane-0.ppm`, is passed over. This warning is left out if the folder can't be listed.
 
-Scales
-- The `scale` line's value changes no table or side view. That it leaves the phase plots alone is only tested.
-- A picture's scale runs up to its peak, or to the top that's asked for if that's higher, so no intensity goes past it. That the colors and the bars' labels match that top is only tested.
-- A cross-section's top is the bench's `scale`, or else the intensity of its brightest pixel if that's over it. If any plane's top is over the scale, a run that succeeds ends with a warning that's made from just those planes' numbers, in order, and the highest of their tops. Its wording, and that its value is written as on the bar, are only tested.
+    beam-modes: line 3: warning: brighter than the scale, up to 392.3 W/mm2: plane-1.ppm, plane-2.ppm
 
-**Only tested**
-- The saved pictures are read back as a person would read them, by their own ticks, labels and color bars. At four planes of a mix of six modes, their intensities and phases match a direct Huygens–Fresnel integral that knows nothing of Gouy phases, to within 2.5% of the peak and 3°. On the side view's logarithmic scale, a pixel's true value has to lie between the labels around its color, give or take 5% and three rows of the bar. A plain Gaussian is read back too, at waists from far under a micrometer to many meters.
-- A Gaussian reads true by its own bar whether it's under the `scale` or over it. On two benches, scales across the whole range change only the intensity plots' colors, their bars' labels and the warning of brighter planes. One bench without the line has pictures with the same checksums as before there was one.
-- The field, the widths and the side view's intensities match that integral more closely, on four other benches. It stops at order 3, so orders up to 100 are tested by a spot that's far off the axis, which has to keep its shape and follow its ray.
-- The beam's radius, curvature and Gouy phase match ray optics on generated benches of up to eight elements. Rounding can show in the table, mostly in R, where a beam is many meters wide or too steep for paraxial optics. A 50 mm waist at 193 nm, through a 25 mm lens, has an R of 24.996 mm at the focal plane, where it should have 25.
-- A beam that arrives converging or spreading matches that integral, and ray optics too.
-- A generated mix has its least Wx at zx, and is equally wider at equal distances to either side. One mix's least width is also checked against the integral, and its w0, Wx and Wy against the second table, millimeter by millimeter.
-- On generated benches, a plane at a Gouy phase is within a nanometer of where the beam has that phase, and is refused only if the beam never does.
-- A waist or a phase that's at the bench's end on paper is exactly there, on generated relays and beam expanders, and after 99,999 lenses. For that, the stretches are traced with about 32 digits. Phases have only about 15, so zx, zy and a plane at a Gouy phase can be off by more than a nanometer where a beam is around a meter wide or more. A focal length with digits finer than a picometer is rounded, which can also move a wide beam's waist by more than that.
-- The side view keeps all of the light, and shows the beam in every column, even at a focus that's far thinner than a pixel. However crowded the lenses and planes are, their marks cover at most two of any eight columns.
-- On generated rows of lenses, each label in the side view is read back as the focal length of its line's one lens, or the number of its several.
-- The colors get steadily brighter, up to white. A bar's top label is rounded up to four digits, so it's never under its brightest pixel.
-- The labels of a bottom axis don't run together.
-- A plane and the end of each gap are at the nearest picometer, even a hair to one side of a half. So a plane that's at the end of a gap on paper is there on the bench too.
-- A mode starts with the phase that its line gives, of either sign and in either unit, and an off-center spot swings the way that the sign says. The table shows the nearest angle from 0.00 to 359.99.
-- Each number that can't be negative is refused if it's written so, however small, and `-0` is 0.
-- A refusal's example is a sound line of the same kind, with a place just if a `waist` line had the word `at`.
-- The steep warning names the line that ray optics does, on generated benches of up to six elements, and the limit is tried from both sides at orders up to 100.
-- The warning of old pictures names just the right files in generated folders, and every one of them is kept.
-- On generated benches, the warning of brighter planes names just the pictures whose bars end past the scale, and typing in its value leaves none.
-- The line that's refused in a generated file, the messages, the table, a power cut after a run, and the largest inputs. All 10,201 modes at once take about 16 seconds on four cores, and a usual bench about a tenth of a second.
+These pictures' peaks are over the `scale` on that line, so their colors can't be compared with the others'. They're listed in order of number. The value is the highest of their bars' top labels, and every plane fits if you type it in as the scale.
 
-**Checked at run time**
-- Indexes and number ranges that aren't proved, such as that a label fits in its picture and that an intensity is finite.
+## Limits
+
+**What a bench can have**
+- The optics are paraxial and the lenses are thin, with no apertures or losses.
+- A mode's m and n each run from 0 to 100. All 10,201 modes at once take about 16 seconds on four cores, and a usual bench takes about a tenth of a second.
+- A length as written, a whole bench or a beam's radius of more than 1,000 km is refused by its line number.
+- A `scale` runs from 1e-30 to 1e30. A focus whose radius is under about 1e-15 mm has a higher peak than that, so the value in its warning can't be typed in.
+
+**What a picture can miss**
+- A pixel of the side view is the mean over its height, at the middle of its column. So a focus that's smaller than a pixel looks dimmer than it is, or is missed. The table of waists lists every focus, and you can mark a plane there to see it.
+- A cross-section's peak is that of its pixels' centers. That's 14% low for the sharpest spot at order 100, 1.6% low at order 30, and 0.2% low at order 10.
+
+**Where rounding shows**
+- Lengths are rounded to a picometer. Rounding a focal length can move a wide beam's waist by much more than a nanometer.
+- Phases have about 15 digits. So zx, zy and a plane at a Gouy phase can be off by more than a nanometer where a beam is around a meter wide or more. After hundreds of lenses, a plane at a Gouy phase can be a few nanometers off even for a 50 mm beam.
+- Rounding can show in the second table, mostly in R, where a beam is many meters wide or too steep for paraxial optics. A 50 mm waist at 193 nm, through a 25 mm lens, has an R of 24.996 mm at the focal plane, where it should have 25.
+
+**Files**
+- If a picture's name in the folder is a symbolic link, the run fails with exit code 2, and the link's target is kept.
+
+## What's proved, and what's only tested
+
+`stet prove` checks the proofs, and `stet test --scripts` runs the tests. The tests of the whole command are in `src/command/`, by subject.
+
+**These are proved,** starting from the lengths, modes and line numbers that were read from the file.
+- A bench with a negative gap is refused by the line of the first one. On any other bench of up to 1,000 km, the first typed plane that's outside is refused by its line, and that check refuses nothing else. Nothing is drawn or saved for a bench that's refused.
+- A run that succeeds has saved the side view and a cross-section of every plane. Each file is exactly its PPM header plus three bytes for each pixel that it states, and is synced to the disk. It's only saved after a check that it isn't the bench file, and nothing is deleted.
+- The beam starts as far from its waist as the bench says, and goes through every element once, in order. Its Gouy phase starts at 0 and doesn't jump at a lens. A mode's Gouy phase is (m + n + 1) times the beam's, and every mode that still has weight once the mix is scaled to one watt is in the pattern once, with that phase added to its input phase.
+- Each cross-section is drawn from the beam at its own plane. A typed plane stays where it was typed, and a found plane gets the same picture as a typed one with the same number and z.
+- The stretches run from the bench's start to its end, and meet just where the lenses stand. If a plane at a waist is accepted, that waist exists and is reached. If a plane at a Gouy phase is accepted, the phase isn't negative and the plane is on the bench. Rounding never takes a place out of its stretch.
+- No intensity goes past the top of its picture. A cross-section's top is the `scale`, or its brightest pixel's intensity if that's higher. The `scale` changes no table or side view.
+- If any plane's top is over the scale, a run that succeeds ends with a warning that's made from just those planes and the highest of their tops. A run warns only if it has found one of the three causes, and never if it fails.
+
+**These are only tested.**
+- The formulas for gaps, lenses and fields are compared with ray optics on generated benches, and with a direct Huygens–Fresnel integral for orders up to 3. Orders up to 100 are tested by a spot that's far off the axis, which has to keep its shape and follow its ray.
+- The pictures are read back as a person would read them, by their own ticks, labels and color bars. At four planes of a mix of six modes, they match that integral to within 2.5% of the peak and 3°. The side view is tested to keep all of the light, to show the beam in every column, and to label its lenses truly.
+- The places and widths of the waists, and the places of found planes, are tested on generated benches. So is the rule that such a plane isn't wrongly refused, even at the bench's very end.
+- Reading the file, rounding its lengths, scaling its weights, and refusing a beam that grows too wide are tested, as are the printed tables and the wording of every message.
+- Finding a steep beam or old pictures, and warning of them, are tested on generated benches and folders. So is typing in the value from the warning of brightness. That a `scale` leaves the phase plots alone is tested on two benches.
+- The pictures' paths, a power cut after a run, the largest inputs and the two benches on this page are tested too.
+
+Indexes and number ranges that aren't proved, such as that a label fits in its picture, are checked as the program runs.
