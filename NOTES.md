@@ -41,6 +41,8 @@
 ### Pictures
 - The field varies as exp(i(ωt − kz)), so a Gouy phase adds to a mode's input phase. The phase plot leaves out kz and the wavefront's curvature.
 - In a cross-section, x runs to the right and y runs up. The phase plot is dimmed by the intensity, as a share of that plane's own peak, whatever the `scale`.
+- An intensity's color gets steadily brighter, up to white. A bar's top label is rounded up to four digits.
+- The labels of a bottom axis never run together, even if that leaves fewer ticks.
 - The side view is a projection, as a beam looks in smoke, and not a slice through the axis.
 - In the side view, a lens's or a plane's label is left out if it would overlap the one before. One that's less than 8 pixels past the last line of its kind is only a tick above the plot, with no label.
 - The folder is made if it's missing. Pictures of the same names are replaced, unless one is the bench file. Other files are left alone.

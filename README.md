@@ -167,15 +167,16 @@ These pictures' peaks are over the `scale` on that line, so their colors can't b
 - A run that succeeds has saved the side view and a cross-section of every plane. Each file is exactly its PPM header plus three bytes for each pixel that it states, and is synced to the disk. It's only saved after a check that it isn't the bench file, and nothing is deleted.
 - The beam starts as far from its waist as the bench says, and goes through every element once, in order. Its Gouy phase starts at 0 and doesn't jump at a lens. A mode's Gouy phase is (m + n + 1) times the beam's, and every mode that still has weight once the mix is scaled to one watt is in the pattern once, with that phase added to its input phase.
 - Each cross-section is drawn from the beam at its own plane. A typed plane stays where it was typed, and a found plane gets the same picture as a typed one with the same number and z.
-- The stretches run from the bench's start to its end, and meet just where the lenses stand. If a plane at a waist is accepted, that waist exists and is reached. If a plane at a Gouy phase is accepted, the phase isn't negative and the plane is on the bench. Rounding never takes a place out of its stretch.
-- No intensity goes past the top of its picture. A cross-section's top is the `scale`, or its brightest pixel's intensity if that's higher. The `scale` changes no table or side view.
+- The stretches run from the bench's start to its end, and meet just where the lenses stand. If a plane at a waist is accepted, that waist exists and is reached. If a plane at a Gouy phase is accepted, the phase isn't negative and the plane is on the bench. The rounding to a nanometer never takes a place out of its stretch, though it's only tested that every worked-out place gets that rounding.
+- No intensity goes past the top of its picture's range. A cross-section's top is the `scale`, or its brightest pixel's intensity if that's higher. That the colors and the bar's labels match that top is only tested.
+- The `scale` line's value changes no table or side view.
 - If any plane's top is over the scale, a run that succeeds ends with a warning that's made from just those planes and the highest of their tops. A run warns only if it has found one of the three causes, and never if it fails.
 
 **These are only tested.**
 - The formulas for gaps, lenses and fields are compared with ray optics on generated benches, and with a direct Huygens–Fresnel integral for orders up to 3. Orders up to 100 are tested by a spot that's far off the axis, which has to keep its shape and follow its ray.
 - The pictures are read back as a person would read them, by their own ticks, labels and color bars. At four planes of a mix of six modes, they match that integral to within 2.5% of the peak and 3°. The side view is tested to keep all of the light, to show the beam in every column, and to label its lenses truly.
 - The places and widths of the waists, and the places of found planes, are tested on generated benches. So is the rule that such a plane isn't wrongly refused, even at the bench's very end.
-- Reading the file, rounding its lengths, scaling its weights, and refusing a beam that grows too wide are tested, as are the printed tables and the wording of every message.
+- Reading the file, rounding its lengths, scaling its weights, and refusing a beam that grows too wide are tested, as are the printed tables and the messages.
 - Finding a steep beam or old pictures, and warning of them, are tested on generated benches and folders. So is typing in the value from the warning of brightness. That a `scale` leaves the phase plots alone is tested on two benches.
 - The pictures' paths, a power cut after a run, the largest inputs and the two benches on this page are tested too.
 
